@@ -1,0 +1,16 @@
+# Notes
+
+## Open questions
+- **Is a merged joint discarded?** We say no. Both joints go to the caller's merge function and live on in its result, so reporting them too would count them twice.
+- **Do two items that swap places stay neighbors?** We say yes, so they keep their joint under every policy, as do all the items inside a reversed run.
+- **What if the side that a policy names has no joint to give?** We use a joint that would otherwise be discarded before we ask for a new one. So keeping from the left, keeping from the right and merging all reverse a run alike.
+- **Does a trailing joint survive an edit at the end?** We treat the end as one more neighbor, so `a, b,` becomes `a, b, c,` and not `a, b, c`, though that takes a new joint. Appending a sequence uses the trailing joint up instead.
+
+## Rules that must always hold
+1. My items and joints always alternate, starting with an item, even after I cut or join at either end.
+2. An edit puts my items just where I asked, and loses none.
+3. Two items that stay neighbors keep the joint they had.
+4. Items that become neighbors get the joint that my policy chooses.
+5. I'm asked for a new joint only where my policy leaves none to reuse.
+6. Each joint that an edit discards is reported to me once, and no other joint is.
+7. If I fail to make a joint, my sequence is as it was.
