@@ -1,0 +1,47 @@
+import jointed { Mismatch, NoItems }
+import ./notation { Words, parse, show }
+
+test "parts are accepted only if they alternate" {
+  items = List.filled_by(each(0..4), n => "item {n}")
+  joints = List.filled_by(each(0..5), n => "joint {n}")
+  if joints.size == items.size or joints.size + 1 == items.size {
+    expect Words.from_parts(items, joints).into_parts() == (items, joints)
+  } else {
+    expect Words.from_parts(items, joints) fails Mismatch { items: items.size, joints: joints.size }
+  }
+}
+
+expect "{Mismatch { items: 3, joints: 1 }}" == "3 items can't alternate with 1 joint"
+expect parse("a 1 b") == parse("a 1 b") and parse("a 1 b") != parse("a 1 b 2")
+
+test "items and joints can be changed in place" {
+  var words = parse("a 1 b 2")
+  if edit words.item(1) is some(item) { item.add("!") }
+  if edit words.joint_after(0) is some(joint) { joint = "7" }
+  if edit words.trailing() is some(joint) { joint = "8" }
+  expect show(words) == "a 7 b! 8"
+}
+
+test "nothing is found beyond either end" {
+  words = parse("a 1 b")
+  expect words.item(each(-1, 2)) is none
+  expect words.joint_after(each(-1, 1)) is none
+  expect words.trailing() is none and Words.new().trailing() is none
+}
+
+test "a trailing joint can be added, replaced and removed" {
+  var words = parse("a 1 b")
+  expect words.set_trailing("2") is none
+  expect words.set_trailing("3") == "2"
+  expect show(words) == "a 1 b 3"
+  expect words.remove_trailing() == "3"
+  expect words.remove_trailing() is none
+  expect show(words) == "a 1 b"
+}
+
+test "an empty sequence has no trailing joint" {
+  var words = Words.new()
+  expect words.set_trailing("1") fails NoItems {}
+  expect not words.has_trailing()
+  expect words.remove_trailing() is none
+}
