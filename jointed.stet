@@ -3,6 +3,8 @@
 
 pub module
 
+part edits/policy, edits/insert
+
 must not panic
 
 // `joints[i]` follows `items[i]`. If the last item has a joint, that's the trailing joint.
@@ -47,6 +49,19 @@ pub fn Sequence.from_parts(
     fail Mismatch { items: items.size, joints: joints.size }
   }
 
+  Sequence { items, joints }
+}
+
+// Asks `make` for a joint between each pair of neighbors. The result has no trailing joint.
+pub fn Sequence.connect<Item: Owned, Joint: Owned, E>(
+  take items: List<Item>,
+  make: fn(Item, read Item?) -> Joint fails E,
+) -> Sequence<Item, Joint> fails E {
+  claim if succeeds {
+    identical(result.items, old items) and not result.has_trailing()
+  }
+
+  joints = List.filled_by(max(items.size - 1, 0), at => make(items[at], items[at + 1]))
   Sequence { items, joints }
 }
 

@@ -1,5 +1,5 @@
 import jointed { Mismatch, NoItems }
-import ./notation { Words, parse, show }
+import ./notation { Words, make, parse, show }
 
 test "parts are accepted only if they alternate" {
   items = List.filled_by(each(0..4), n => "item {n}")
@@ -13,6 +13,8 @@ test "parts are accepted only if they alternate" {
 
 expect "{Mismatch { items: 3, joints: 1 }}" == "3 items can't alternate with 1 joint"
 expect parse("a 1 b") == parse("a 1 b") and parse("a 1 b") != parse("a 1 b 2")
+expect show(Words.connect(["a", "b", "c"], make)) == "a (ab) b (bc) c"
+expect show(Words.connect(["a"], make)) == "a" and show(Words.connect([], make)) == ""
 
 test "items and joints can be changed in place" {
   var words = parse("a 1 b 2")

@@ -1,6 +1,6 @@
 // The examples write a sequence as words that alternate, so "a 1 b 2" has the items a and b, the
 // joint 1 between them, and the trailing joint 2.
-import jointed { Sequence }
+import jointed { Policy, Sequence }
 
 pub type Words = Sequence<Text, Text>
 
@@ -22,3 +22,15 @@ pub fn show(sequence: Words) -> Text {
 
   words.join(" ")
 }
+
+// A new joint names the items that it was made for, with $ for the end.
+pub fn make(left: Text, right: read Text?) -> Text { "({left}{right else "$"})" }
+
+pub fn add(left: Text, right: Text) -> Text { "{left}+{right}" }
+
+// Shows a sequence, and then any joints that its edit discarded.
+pub fn outcome(sequence: Words, discarded: [Text]) -> Text {
+  if discarded.is_empty() { show(sequence) } else { "{show(sequence)} / {discarded.join(" ")}" }
+}
+
+pub const policies: List<Policy<Text>> = [:keep_left, :keep_right, :merge(add), :make_new]

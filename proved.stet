@@ -1,0 +1,48 @@
+// This file is only here for its proofs, and the package's users can't import it. The claims of a
+// function that takes a closure are proved for the calls that are made here.
+import ./jointed { Policy, Sequence }
+
+pub type Numbers = Sequence<Int, Int>
+
+pub data OutOfJoints {}
+
+// Stands for any `make` at all, since `supply` may hold any joints and run out at any call.
+pub data Maker { supply: List<Int>, made: List<Int> }
+
+fn Maker.next(edit self) -> Int fails OutOfJoints {
+  joint = @supply.pop() else fail OutOfJoints {}
+  @made.push(joint)
+  joint
+}
+
+pub fn connect(take items: List<Int>, edit maker: Maker) -> Numbers {
+  Numbers.connect(items, (_, _) => maker.next())
+}
+
+pub fn insert(
+  edit numbers: Numbers,
+  at: Int,
+  item: Int,
+  policy: Policy<Int>,
+  edit maker: Maker,
+) -> List<Int> {
+  require 0 <= at <= numbers.items.size
+
+  numbers.insert(at, item, policy, (_, _) => maker.next())
+}
+
+pub fn insert_all(
+  edit numbers: Numbers,
+  at: Int,
+  run: Numbers,
+  policy: Policy<Int>,
+  edit maker: Maker,
+) -> List<Int> {
+  require 0 <= at <= numbers.items.size, maker.made.is_empty()
+
+  claim if succeeds {
+    is_permutation(numbers.joints + result, old numbers.joints + run.joints + maker.made)
+  }
+
+  numbers.insert_all(at, run, policy, (_, _) => maker.next())
+}
