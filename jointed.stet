@@ -3,7 +3,7 @@
 
 pub module
 
-part edits/policy, edits/insert
+part edits/policy, edits/insert, edits/remove
 
 must not panic
 

@@ -46,3 +46,30 @@ pub fn insert_all(
 
   numbers.insert_all(at, run, policy, (_, _) => maker.next())
 }
+
+pub fn remove(
+  edit numbers: Numbers,
+  at: Int,
+  policy: Policy<Int>,
+  edit maker: Maker,
+) -> (Int, List<Int>) {
+  require 0 <= at < numbers.items.size
+
+  numbers.remove(at, policy, (_, _) => maker.next())
+}
+
+pub fn cut(
+  edit numbers: Numbers,
+  start: Int,
+  end: Int,
+  policy: Policy<Int>,
+  edit maker: Maker,
+) -> (Numbers, List<Int>) {
+  require 0 <= start <= end <= numbers.items.size, maker.made.is_empty()
+
+  claim if succeeds and policy is not :merge(_) {
+    is_permutation(numbers.joints + result.0.joints + result.1, old numbers.joints + maker.made)
+  }
+
+  numbers.cut(start, end, policy, (_, _) => maker.next())
+}
