@@ -3,7 +3,7 @@
 
 pub module
 
-part edits/policy, edits/insert, edits/remove
+part edits/policy, edits/insert, edits/remove, edits/ends
 
 must not panic
 

@@ -73,3 +73,31 @@ pub fn cut(
 
   numbers.cut(start, end, policy, (_, _) => maker.next())
 }
+
+pub fn push(edit numbers: Numbers, item: Int, policy: Policy<Int>, edit maker: Maker) -> List<Int> {
+  numbers.push(item, policy, (_, _) => maker.next())
+}
+
+pub fn prepend(
+  edit numbers: Numbers,
+  other: Numbers,
+  policy: Policy<Int>,
+  edit maker: Maker,
+) -> List<Int> {
+  numbers.prepend(other, policy, (_, _) => maker.next())
+}
+
+// Splitting a sequence anywhere and joining it again gives it back, with nothing made or discarded.
+pub fn split_and_rejoin(
+  edit numbers: Numbers,
+  at: Int,
+  policy: Policy<Int>,
+  edit maker: Maker,
+) -> List<Int> {
+  require 0 <= at <= numbers.items.size, policy is not :make_new
+
+  claim succeeds and result.is_empty() and numbers == old numbers and maker == old maker
+
+  rest = numbers.split_off(at)
+  numbers.append(rest, policy, (_, _) => maker.next())
+}
