@@ -101,3 +101,23 @@ pub fn split_and_rejoin(
   rest = numbers.split_off(at)
   numbers.append(rest, policy, (_, _) => maker.next())
 }
+
+pub fn reverse_all(edit numbers: Numbers, policy: Policy<Int>, edit maker: Maker) -> List<Int> {
+  numbers.reverse(policy, (_, _) => maker.next())
+}
+
+pub fn reverse_range(
+  edit numbers: Numbers,
+  start: Int,
+  end: Int,
+  policy: Policy<Int>,
+  edit maker: Maker,
+) -> List<Int> {
+  require 0 <= start <= end <= numbers.items.size, maker.made.is_empty()
+
+  claim if succeeds {
+    is_permutation(numbers.joints + result, old numbers.joints + maker.made)
+  }
+
+  numbers.reverse_range(start, end, policy, (_, _) => maker.next())
+}

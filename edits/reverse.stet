@@ -1,0 +1,82 @@
+part of jointed
+
+// Reverses all the items, and returns the joints that were discarded. A trailing joint stays at the
+// end, or under `:make_new` is made again for the new last item.
+pub fn Sequence.reverse<Item: Owned, Joint: Owned, E>(
+  edit self,
+  policy: Policy<Joint>,
+  make: fn(Item, read Item?) -> Joint fails E,
+) -> List<Joint> fails E {
+  claim if succeeds { identical(@items, (old @items).reversed()) }
+
+  @reverse_range(0, @items.size, policy, make)
+}
+
+// Reverses the items from `start` up to but not including `end`, and returns the joints that were
+// discarded. The joints inside the run stay between the same items. Those on each side of it stay
+// where they are, unless the policy is `:make_new`.
+pub fn Sequence.reverse_range<Item: Owned, Joint: Owned, E>(
+  edit self,
+  start: Int,
+  end: Int,
+  policy: Policy<Joint>,
+  make: fn(Item, read Item?) -> Joint fails E,
+) -> List<Joint> fails E {
+  spec renews = policy is :make_new and end - start > 1
+  spec has_left = start > 0
+  spec has_right = end <= old @joints.size
+
+  require 0 <= start <= end <= @items.size
+
+  claim if fails { identical(self, old self) }
+  claim @items.size == old @items.size and @joints.size == old @joints.size
+  claim if succeeds {
+    every i, item in @items {
+      identical(item, (old @items)[if start <= i < end { start + end - 1 - i } else { i }])
+    }
+  }
+
+  claim if succeeds {
+    every i, joint in @joints {
+      if start <= i < end - 1 {
+        identical(joint, (old @joints)[start + end - 2 - i])
+      } else if renews and (i == start - 1 or i == end - 1) {
+        @is_newly_made(i)
+      } else {
+        identical(joint, (old @joints)[i])
+      }
+    }
+  }
+
+  claim if succeeds {
+    request.calls.size == if renews { Int(has_left) + Int(has_right) } else { 0 }
+  }
+
+  if end - start < 2 { return [] }
+  var discarded = List<Joint>()
+  if policy is :make_new {
+    (left, right) = @request_outer(start, end, first: end - 1, last: start, make)
+    if take left is some(made) { discarded.push(replace(edit @joints[start - 1], made)) }
+    if take right is some(made) { discarded.push(replace(edit @joints[end - 1], made)) }
+  }
+
+  @items[start..end].reverse()
+  @joints[start..end - 1].reverse()
+  discarded
+}
+
+// Asks for a joint on each side of a run that has one, given the positions of the items that will
+// be its first and its last once it's reordered.
+inline fn Sequence.request_outer<Item: Owned, Joint: Owned, E>(
+  self,
+  start: Int,
+  end: Int,
+  first: Int,
+  last: Int,
+  make: fn(Item, read Item?) -> Joint fails E,
+) -> (Joint?, Joint?) fails E {
+  var left: Joint? = none, right: Joint? = none
+  if start > 0 { left = request(@items[start - 1], @items[first], make) }
+  if end <= @joints.size { right = request(@items[last], @items.get(end), make) }
+  (left, right)
+}
