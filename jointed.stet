@@ -3,7 +3,7 @@
 
 pub module
 
-part edits/policy, edits/insert, edits/remove, edits/ends, edits/reverse
+part edits/policy, edits/insert, edits/remove, edits/ends, edits/reverse, edits/move
 
 must not panic
 

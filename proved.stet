@@ -121,3 +121,42 @@ pub fn reverse_range(
 
   numbers.reverse_range(start, end, policy, (_, _) => maker.next())
 }
+
+pub fn move(
+  edit numbers: Numbers,
+  at: Int,
+  to: Int,
+  policy: Policy<Int>,
+  edit maker: Maker,
+) -> List<Int> {
+  require 0 <= at < numbers.items.size, 0 <= to < numbers.items.size
+
+  numbers.move(at, to, policy, (_, _) => maker.next())
+}
+
+pub fn move_range(
+  edit numbers: Numbers,
+  start: Int,
+  end: Int,
+  to: Int,
+  policy: Policy<Int>,
+  edit maker: Maker,
+) -> List<Int> {
+  require 0 <= start <= end <= numbers.items.size,
+    0 <= to <= numbers.items.size - (end - start),
+    maker.made.is_empty()
+
+  claim if succeeds and policy is not :merge(_) {
+    is_permutation(numbers.joints + result, old numbers.joints + maker.made)
+  }
+
+  spec before = numbers.joints
+  discarded = numbers.move_range(start, end, to, policy, (_, _) => maker.next())
+  prove if policy is :keep_left | :keep_right { maker.made.is_empty() }
+  prove if policy is :make_new { maker.made.size == discarded.size }
+  prove if policy is :keep_left | :keep_right {
+    is_permutation(numbers.joints + discarded, before + maker.made)
+  }
+
+  discarded
+}
