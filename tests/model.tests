@@ -1,0 +1,204 @@
+// Compares the edits with a model that knows nothing of their positions or cases. It's told what
+// order the items end up in, and works out each joint from who was next to whom.
+import jointed { Policy }
+import ./notation { Words, add, make, policies }
+
+// A joint, with the names of the items on each side. The end is called $.
+data Link { left: Text, joint: Text, right: Text }
+
+fn links_of(words: Words) -> List<Link> {
+  List.filled_by(words.joints.size, at => Link {
+    left: words.items[at],
+    joint: words.joints[at],
+    right: words.items.get(at + 1) else "$",
+  })
+}
+
+// What an edit is meant to do to the items. `lifted` are those that it takes out or moves.
+data Goal { items: List<Text>, has_trailing: Bool, lifted: List<Text> = [] }
+
+data Outcome { words: Words, requested: List<Text>, discarded: List<Text> }
+
+data Slot { left: Text, right: Text, joint: Text? = none }
+
+// Gives each slot that has no joint yet the first one that suits it.
+fn fill(edit slots: List<Slot>, edit unused: List<Link>, suits: fn(Slot, Link) -> Bool) {
+  for edit slot in slots {
+    if slot.joint is none and unused.find_where(link => suits(slot, link)) is some(at) {
+      slot.joint = unused.remove(at).joint
+    }
+  }
+}
+
+fn merge_around(lifted: [Text], edit slots: List<Slot>, edit unused: List<Link>) {
+  for edit slot in slots {
+    left =
+      unused.find_where(link => link.left == slot.left and lifted.has(link.right)) else continue
+    right =
+      unused.find_where(link => lifted.has(link.left) and link.right == slot.right) else continue
+    slot.joint = add(unused[left].joint, unused[right].joint)
+    unused.remove(right)
+    unused.remove(left)
+  }
+}
+
+fn predict(links: List<Link>, goal: Goal, policy: Policy<Text>) -> Outcome {
+  names = if goal.has_trailing { goal.items + ["$"] } else { goal.items }
+  var slots =
+    List.filled_by(max(names.size - 1, 0), at => Slot { left: names[at], right: names[at + 1] })
+
+  // The joints inside a run that's cut out go with it.
+  var unused =
+    links.filter(link => link.right == "$" or names.has(link.left) or names.has(link.right))
+  fill(
+    edit slots,
+    edit unused,
+    (slot, link) => Set.of([slot.left, slot.right]) == Set.of([link.left, link.right]),
+  )
+  if policy is :merge(_) { merge_around(goal.lifted, edit slots, edit unused) }
+  if policy is not :make_new {
+    fill(edit slots, edit unused, (slot, link) => if policy is :keep_right {
+      slot.right == link.right
+    } else {
+      slot.left == link.left
+    })
+
+    fill(edit slots, edit unused, (_, _) => true)
+  }
+
+  Outcome {
+    words: Words.from_parts(
+      goal.items,
+      slots.map(slot => slot.joint else make(slot.left, slot.right)),
+    ),
+    requested: slots
+      .filter(slot => slot.joint is none)
+      .map(slot => make(slot.left, slot.right))
+      .sorted(),
+    discarded: unused.map(link => link.joint),
+  }
+}
+
+type Edit =
+  | insert(Int, Words)
+  | append(Words)
+  | cut(Int, Int)
+  | move(Int, Int, Int)
+  | flip(Int, Int)
+
+fn expected(words: Words, change: Edit, policy: Policy<Text>) -> Outcome {
+  (items, has_trailing) = (words.items, words.has_trailing())
+  var links = links_of(words)
+  if change is :insert(_, other) | :append(other) { links += links_of(other) }
+  goal = match change {
+    :insert(at, run) => Goal {
+      items: items[..at] + run.items + items[at..],
+      has_trailing: has_trailing or (at == items.size and run.has_trailing()),
+    }
+    :append(other) => Goal {
+      items: items + other.items,
+      has_trailing: if other.items.is_empty() { has_trailing } else { other.has_trailing() },
+    }
+    :cut(start, end) => Goal {
+      items: items[..start] + items[end..],
+      has_trailing,
+      lifted: items[start..end],
+    }
+    :move(start, end, to) => {
+      rest = items[..start] + items[end..]
+      Goal {
+        items: rest[..to] + items[start..end] + rest[to..],
+        has_trailing,
+        lifted: items[start..end],
+      }
+    }
+    :flip(start, end) => Goal {
+      items: items[..start] + items[start..end].reversed() + items[end..],
+      has_trailing,
+    }
+  }
+
+  predict(links, goal, policy)
+}
+
+fn apply<E>(
+  edit words: Words,
+  change: Edit,
+  policy: Policy<Text>,
+  maker: fn(Text, read Text?) -> Text fails E,
+) -> List<Text> fails E {
+  match change {
+    :insert(at, run) => words.insert_all(at, run, policy, maker)
+    :append(other) => words.append(other, policy, maker)
+    :cut(start, end) => words.cut(start, end, policy, maker).1
+    :move(start, end, to) => words.move_range(start, end, to, policy, maker)
+    :flip(start, end) => words.reverse_range(start, end, policy, maker)
+  }
+}
+
+fn actual(original: Words, change: Edit, policy: Policy<Text>) -> Outcome {
+  var words = original, requested = List<Text>()
+  discarded = apply(edit words, change, policy, (left, right) => {
+    requested.push(make(left, right))
+    make(left, right)
+  })
+
+  Outcome { words, requested: requested.sorted(), discarded }
+}
+
+// Every shape of sequence with up to `most` items, whose items and joints all differ.
+fn all_sequences(prefix: Str, most: Int) -> List<Words> {
+  var all = List<Words>()
+  for size in 0..=most {
+    for joints in max(size - 1, 0)..=size {
+      all.push(
+        Words.from_parts(
+          List.filled_by(size, n => "{prefix}{n}"),
+          List.filled_by(joints, n => "after_{prefix}{n}"),
+        )
+      )
+    }
+  }
+
+  all
+}
+
+fn all_edits(size: Int) -> List<Edit> {
+  others = all_sequences("x", 3)
+  var edits = others.map(other => Edit.append(other))
+  for start in 0..=size {
+    for other in others { edits.push(:insert(start, other)) }
+    for end in start..=size {
+      edits += [:cut(start, end), :flip(start, end)]
+      for to in 0..=size - (end - start) { edits.push(:move(start, end, to)) }
+    }
+  }
+
+  edits
+}
+
+test "every edit of up to seven items agrees with the model" {
+  words = each(all_sequences("a", 7))
+  policy = each(policies)
+  for change in all_edits(words.items.size) {
+    expect (change, actual(words, change, policy)) == (change, expected(words, change, policy))
+  }
+}
+
+data NoJoint {}
+
+test "an edit changes nothing if any one of its requests fails" {
+  original = each(all_sequences("a", 5))
+  policy = each(policies)
+  for change in all_edits(original.items.size) {
+    for refused in expected(original, change, policy).requested {
+      var words = copy original
+      expect apply(edit words, change, policy, (left, right) => {
+        if make(left, right) == refused { fail NoJoint {} }
+        make(left, right)
+      }) fails NoJoint {}
+
+      expect words == original
+    }
+  }
+}
