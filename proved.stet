@@ -1,5 +1,8 @@
 // This file is only here for its proofs, and the package's users can't import it. The claims of a
 // function that takes a closure are proved for the calls that are made here.
+//
+// The edits' own claims say where each joint goes. Those below rule out the harm, without reference
+// to positions: a joint that's lost or reported twice, or neighbors whose joint changes.
 import ./jointed { Policy, Sequence }
 
 pub type Numbers = Sequence<Int, Int>
@@ -13,6 +16,24 @@ fn Maker.next(edit self) -> Int fails OutOfJoints {
   joint = @supply.pop() else fail OutOfJoints {}
   @made.push(joint)
   joint
+}
+
+// Whether any two items that are neighbors in both, in either order, have the same joint in both.
+// This knows nothing of the edit, and goes by the items' values alone.
+spec fn neighbors_kept_joints(before: Numbers, after: Numbers) -> Bool {
+  every i in 1..before.items.size {
+    every j in 1..after.items.size {
+      (a, b) = (before.items[i - 1], before.items[i])
+      (c, d) = (after.items[j - 1], after.items[j])
+      if (a == c and b == d) or (a == d and b == c) { before.joints[i - 1] == after.joints[j - 1] }
+    }
+  }
+}
+
+spec fn are_distinct(items: [Int]) -> Bool {
+  every i in 0..items.size {
+    every j in 0..items.size { i == j or items[i] != items[j] }
+  }
 }
 
 pub fn connect(take items: List<Int>, edit maker: Maker) -> Numbers {
@@ -44,6 +65,10 @@ pub fn insert_all(
     is_permutation(numbers.joints + result, old numbers.joints + run.joints + maker.made)
   }
 
+  claim if succeeds and are_distinct(numbers.items) {
+    neighbors_kept_joints(old numbers, numbers) and neighbors_kept_joints(run, numbers)
+  }
+
   numbers.insert_all(at, run, policy, (_, _) => maker.next())
 }
 
@@ -70,6 +95,8 @@ pub fn cut(
   claim if succeeds and policy is not :merge(_) {
     is_permutation(numbers.joints + result.0.joints + result.1, old numbers.joints + maker.made)
   }
+
+  claim if are_distinct(old numbers.items) { neighbors_kept_joints(old numbers, numbers) }
 
   numbers.cut(start, end, policy, (_, _) => maker.next())
 }
@@ -119,6 +146,8 @@ pub fn reverse_range(
     is_permutation(numbers.joints + result, old numbers.joints + maker.made)
   }
 
+  claim if are_distinct(old numbers.items) { neighbors_kept_joints(old numbers, numbers) }
+
   numbers.reverse_range(start, end, policy, (_, _) => maker.next())
 }
 
@@ -149,6 +178,8 @@ pub fn move_range(
   claim if succeeds and policy is not :merge(_) {
     is_permutation(numbers.joints + result, old numbers.joints + maker.made)
   }
+
+  claim if are_distinct(old numbers.items) { neighbors_kept_joints(old numbers, numbers) }
 
   spec before = numbers.joints
   discarded = numbers.move_range(start, end, to, policy, (_, _) => maker.next())

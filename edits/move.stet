@@ -60,10 +60,11 @@ pub fn Sequence.move_range<Item: Owned, Joint: Owned, E>(
   }
 
   // Each item keeps the joint on the chosen side of it, if it still needs one there.
-  claim if is_beyond_swap and (policy is :keep_left or (policy is :merge(_) and not merges)) {
+  claim if succeeds and is_beyond_swap and policy is :keep_left | :merge(_) {
     every i, joint in before {
       after = position_after_move(i, start, end, to)
-      after == @joints.size or identical(@joints[after], joint)
+      is_merged = merges and (i == start - 1 or i == end - 1)
+      is_merged or after == @joints.size or identical(@joints[after], joint)
     }
   }
 
@@ -81,13 +82,23 @@ pub fn Sequence.move_range<Item: Owned, Joint: Owned, E>(
     )
   }
 
+  // New joints are asked for in these places, and in no others.
+  claim if succeeds and merges {
+    @is_newly_made(if to + end - start <= before.size { to + end - start - 1 } else { to - 1 })
+  }
+
+  claim if succeeds and is_moved and policy is :make_new {
+    (first_changed == 0 or @is_newly_made(first_changed - 1))
+      and (not is_beyond_swap or @is_newly_made(position_after_move(last_changed, start, end, to)))
+      and (last_changed == before.size or @is_newly_made(last_changed))
+  }
+
   claim if succeeds and is_moved and policy is :make_new {
     request.calls.size
       == Int(first_changed > 0) + Int(is_beyond_swap) + Int(last_changed < before.size)
   }
 
   claim if policy is not :make_new or not is_moved { request.calls.size == Int(merges) }
-  claim if succeeds { @uses_every_request() }
   claim if succeeds and policy is not :make_new { result.is_empty() }
   claim if policy is not :make_new and not merges { is_permutation(@joints, before) }
 
@@ -112,6 +123,7 @@ pub fn Sequence.move_range<Item: Owned, Joint: Owned, E>(
           request(@items[end - 1], @items.get(if to > start { high } else { low }), make)
         }
 
+        // This is done before the move, which then carries both joints to where they belong.
         right = replace(edit @joints[end - 1], made)
         merge_into(edit @joints, start - 1, right, combine)
       }

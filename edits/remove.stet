@@ -58,6 +58,12 @@ pub fn Sequence.cut<Item: Owned, Joint: Owned, E>(
     }
   }
 
+  claim if start == end { succeeds and result.1.is_empty() }
+  claim if start < end and not closes_gap {
+    outer = (old @joints).get(if start > 0 { start - 1 } else { end - 1 })
+    succeeds and result.1.size <= 1 and identical(result.1.first(), outer)
+  }
+
   if start == end { return (Sequence.new(), []) }
   has_left = start > 0
   has_right = end <= @joints.size
