@@ -1,4 +1,4 @@
-import jointed { Mismatch, NoItems }
+import jointed { Mismatch, NoItems, Sequence }
 import ./notation { Words, make, parse, show }
 
 test "parts are accepted only if they alternate" {
@@ -46,4 +46,20 @@ test "an empty sequence has no trailing joint" {
   expect words.set_trailing("1") fails NoItems {}
   expect not words.has_trailing()
   expect words.remove_trailing() is none
+}
+
+unique type Wagon { number: Int }
+unique type Coupler { number: Int }
+
+fn keep_first(take first: Coupler, take _second: Coupler) -> Coupler { first }
+fn couple(wagon: Wagon, _next: read Wagon?) -> Coupler { Coupler { number: wagon.number } }
+
+test "items and joints needn't be copyable" {
+  var train =
+    Sequence<Wagon, Coupler>.connect(List.filled_by(4, number => Wagon { number }), couple)
+  _ = train.move(1, 3, :merge(keep_first), couple)
+  _ = train.push(Wagon { number: 4 }, :keep_left, couple)
+  (wagon, spares) = train.remove(1, :keep_right, couple)
+  expect wagon.number == 2 and spares.map(spare => spare.number) == [0]
+  expect train.joints.map(coupler => coupler.number) == [2, 3, 1]
 }
