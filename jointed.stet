@@ -5,7 +5,8 @@ pub module
 
 part edits/policy, edits/insert, edits/remove, edits/ends, edits/reverse, edits/move
 
-must not panic
+// The package has no `panic` of its own. `must not panic` would also cover its callers' `make`.
+must only panic explicitly
 
 // `joints[i]` follows `items[i]`. If the last item has a joint, that's the trailing joint.
 pub type Sequence<Item: Owned, Joint: Owned> {
