@@ -39,6 +39,7 @@ pub fn Sequence.append<Item: Owned, Joint: Owned, E>(
     and old other.items.size > 0
     and (policy is :make_new or not (old self).has_trailing())
 
+  claim fails == (request failed)
   claim if fails {
     identical(self, old self)
   } else {

@@ -36,6 +36,7 @@ pub fn Sequence.insert_all<Item: Owned, Joint: Owned, E>(
 
   require 0 <= at <= @items.size
 
+  claim fails == (request failed)
   claim if fails or added == 0 { identical(self, old self) }
   claim if added == 0 { succeeds and result.is_empty() and request.calls.size == 0 }
   claim if succeeds {

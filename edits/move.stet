@@ -42,6 +42,7 @@ pub fn Sequence.move_range<Item: Owned, Joint: Owned, E>(
 
   require 0 <= start <= end <= @items.size, 0 <= to <= @items.size - (end - start)
 
+  claim fails == (request failed)
   claim if fails or not is_moved { identical(self, old self) }
   claim @items.size == old @items.size and @joints.size == before.size
   claim if succeeds {
@@ -81,6 +82,8 @@ pub fn Sequence.move_range<Item: Owned, Joint: Owned, E>(
       combine(before[start - 1], before[end - 1]),
     )
   }
+
+  claim if not is_beyond_swap and policy is not :make_new { identical(@joints, before) }
 
   // New joints are asked for in these places, and in no others.
   claim if succeeds and merges {

@@ -32,6 +32,7 @@ pub fn Sequence.cut<Item: Owned, Joint: Owned, E>(
 
   require 0 <= start <= end <= @items.size
 
+  claim fails == (request failed)
   claim if fails or start == end { identical(self, old self) }
   claim request.calls.size == Int(closes_gap and policy is :make_new)
   claim if succeeds { identical(@items, old @items[..start] + old @items[end..]) }

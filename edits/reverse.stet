@@ -28,6 +28,7 @@ pub fn Sequence.reverse_range<Item: Owned, Joint: Owned, E>(
 
   require 0 <= start <= end <= @items.size
 
+  claim fails == (request failed)
   claim if fails { identical(self, old self) }
   claim @items.size == old @items.size and @joints.size == old @joints.size
   claim if succeeds {
