@@ -14,3 +14,11 @@
 5. I'm asked for a new joint only where my policy leaves none to reuse.
 6. Each joint that an edit discards is reported to me once, and no other joint is.
 7. If I fail to make a joint, my sequence is as it was.
+
+## Other rules
+- Discarded joints are listed in the order that they had, and an inserted run's comes last.
+- An edit that leaves every item where it was, such as a move to the same place, changes no joint, even under `:make_new`.
+- Items that are removed from an end with no joint beyond it lose their one joint, whatever the policy. Removing all the items discards the trailing joint.
+- A sequence that's cut out has no trailing joint.
+- An inserted run's trailing joint is there to be reused. If the run goes at the end, it stays trailing.
+- If `make` fails, the edit drops what it was given to insert, and any joints that it had already had made.
