@@ -1,7 +1,7 @@
 // Compares the edits with a model that knows nothing of their positions or cases. It's told what
 // order the items end up in, and works out each joint from who was next to whom.
 import jointed { Policy }
-import ./notation { Words, add, make, policies }
+import ./notation { FailingMaker, NoJoint, Words, add, make, policies }
 
 // A joint, with the names of the items on each side. The end is called $.
 data Link { left: Text, joint: Text, right: Text }
@@ -17,7 +17,8 @@ fn links_of(words: Words) -> List<Link> {
 // What an edit is meant to do to the items. `lifted` are those that it takes out or moves.
 data Goal { items: List<Text>, has_trailing: Bool, lifted: List<Text> = [] }
 
-data Outcome { words: Words, requested: List<Text>, discarded: List<Text> }
+// `removed` holds the items that the edit handed back, with the joints between them.
+data Outcome { words: Words, removed: Words, requested: List<Text>, discarded: List<Text> }
 
 data Slot { left: Text, right: Text, joint: Text? = none }
 
@@ -48,8 +49,9 @@ fn predict(links: List<Link>, goal: Goal, policy: Policy<Text>) -> Outcome {
     List.filled_by(max(names.size - 1, 0), at => Slot { left: names[at], right: names[at + 1] })
 
   // The joints inside a run that's cut out go with it.
-  var unused =
-    links.filter(link => link.right == "$" or names.has(link.left) or names.has(link.right))
+  removed_items = goal.lifted.filter(item => not names.has(item))
+  inner = links.filter(link => removed_items.has(link.left) and removed_items.has(link.right))
+  var unused = links.filter(link => not inner.has(link))
   fill(
     edit slots,
     edit unused,
@@ -71,6 +73,7 @@ fn predict(links: List<Link>, goal: Goal, policy: Policy<Text>) -> Outcome {
       goal.items,
       slots.map(slot => slot.joint else make(slot.left, slot.right)),
     ),
+    removed: Words.from_parts(removed_items, inner.map(link => link.joint)),
     requested: slots
       .filter(slot => slot.joint is none)
       .map(slot => make(slot.left, slot.right))
@@ -79,19 +82,26 @@ fn predict(links: List<Link>, goal: Goal, policy: Policy<Text>) -> Outcome {
   }
 }
 
+// There's a case for each of the package's edits, short forms included.
 type Edit =
-  | insert(Int, Words)
+  | insert(Int, Text)
+  | push(Text)
+  | insert_all(Int, Words)
   | append(Words)
+  | prepend(Words)
+  | remove(Int)
   | cut(Int, Int)
-  | move(Int, Int, Int)
-  | flip(Int, Int)
+  | move(Int, Int)
+  | move_range(Int, Int, Int)
+  | reverse_all
+  | reverse_range(Int, Int)
 
-fn expected(words: Words, change: Edit, policy: Policy<Text>) -> Outcome {
+fn goal_of(words: Words, change: Edit) -> Goal {
   (items, has_trailing) = (words.items, words.has_trailing())
-  var links = links_of(words)
-  if change is :insert(_, other) | :append(other) { links += links_of(other) }
-  goal = match change {
-    :insert(at, run) => Goal {
+  match change {
+    :insert(at, item) => Goal { items: items[..at] + [item] + items[at..], has_trailing }
+    :push(item) => Goal { items: items + [item], has_trailing }
+    :insert_all(at, run) => Goal {
       items: items[..at] + run.items + items[at..],
       has_trailing: has_trailing or (at == items.size and run.has_trailing()),
     }
@@ -99,12 +109,15 @@ fn expected(words: Words, change: Edit, policy: Policy<Text>) -> Outcome {
       items: items + other.items,
       has_trailing: if other.items.is_empty() { has_trailing } else { other.has_trailing() },
     }
+    :prepend(other) => goal_of(other, :append(words))
+    :remove(at) => goal_of(words, :cut(at, at + 1))
     :cut(start, end) => Goal {
       items: items[..start] + items[end..],
       has_trailing,
       lifted: items[start..end],
     }
-    :move(start, end, to) => {
+    :move(at, to) => goal_of(words, :move_range(at, at + 1, to))
+    :move_range(start, end, to) => {
       rest = items[..start] + items[end..]
       Goal {
         items: rest[..to] + items[start..end] + rest[to..],
@@ -112,38 +125,55 @@ fn expected(words: Words, change: Edit, policy: Policy<Text>) -> Outcome {
         lifted: items[start..end],
       }
     }
-    :flip(start, end) => Goal {
+    :reverse_all => Goal { items: items.reversed(), has_trailing }
+    :reverse_range(start, end) => Goal {
       items: items[..start] + items[start..end].reversed() + items[end..],
       has_trailing,
     }
   }
-
-  predict(links, goal, policy)
 }
 
+fn expected(words: Words, change: Edit, policy: Policy<Text>) -> Outcome {
+  var links = links_of(words)
+  if change is :insert_all(_, other) | :append(other) | :prepend(other) { links += links_of(other) }
+  predict(links, goal_of(words, change), policy)
+}
+
+// Makes the real edit, and returns what it removed and the joints that it discarded.
 fn apply<E>(
   edit words: Words,
   change: Edit,
   policy: Policy<Text>,
   maker: fn(Text, read Text?) -> Text fails E,
-) -> List<Text> fails E {
-  match change {
-    :insert(at, run) => words.insert_all(at, run, policy, maker)
+) -> (Words, List<Text>) fails E {
+  discarded = match change {
+    :insert(at, item) => words.insert(at, item, policy, maker)
+    :push(item) => words.push(item, policy, maker)
+    :insert_all(at, run) => words.insert_all(at, run, policy, maker)
     :append(other) => words.append(other, policy, maker)
-    :cut(start, end) => words.cut(start, end, policy, maker).1
-    :move(start, end, to) => words.move_range(start, end, to, policy, maker)
-    :flip(start, end) => words.reverse_range(start, end, policy, maker)
+    :prepend(other) => words.prepend(other, policy, maker)
+    :remove(at) => {
+      (item, joints) = words.remove(at, policy, maker)
+      return (Words.connect([item], make), joints)
+    }
+    :cut(start, end) => return words.cut(start, end, policy, maker)
+    :move(at, to) => words.move(at, to, policy, maker)
+    :move_range(start, end, to) => words.move_range(start, end, to, policy, maker)
+    :reverse_all => words.reverse(policy, maker)
+    :reverse_range(start, end) => words.reverse_range(start, end, policy, maker)
   }
+
+  (Words.new(), discarded)
 }
 
 fn actual(original: Words, change: Edit, policy: Policy<Text>) -> Outcome {
   var words = original, requested = List<Text>()
-  discarded = apply(edit words, change, policy, (left, right) => {
+  (removed, discarded) = apply(edit words, change, policy, (left, right) => {
     requested.push(make(left, right))
     make(left, right)
   })
 
-  Outcome { words, requested: requested.sorted(), discarded }
+  Outcome { words, removed, requested: requested.sorted(), discarded }
 }
 
 // Every shape of sequence with up to `most` items, whose items and joints all differ.
@@ -165,12 +195,19 @@ fn all_sequences(prefix: Str, most: Int) -> List<Words> {
 
 fn all_edits(size: Int) -> List<Edit> {
   others = all_sequences("x", 3)
-  var edits = others.map(other => Edit.append(other))
+  var edits: List<Edit> = [:push("x"), :reverse_all]
+  for other in others { edits += [:append(other), :prepend(other)] }
+  for at in 0..size {
+    edits.push(:remove(at))
+    for to in 0..size { edits.push(:move(at, to)) }
+  }
+
   for start in 0..=size {
-    for other in others { edits.push(:insert(start, other)) }
+    edits.push(:insert(start, "x"))
+    for other in others { edits.push(:insert_all(start, other)) }
     for end in start..=size {
-      edits += [:cut(start, end), :flip(start, end)]
-      for to in 0..=size - (end - start) { edits.push(:move(start, end, to)) }
+      edits += [:cut(start, end), :reverse_range(start, end)]
+      for to in 0..=size - (end - start) { edits.push(:move_range(start, end, to)) }
     }
   }
 
@@ -185,20 +222,21 @@ test "every edit of up to seven items agrees with the model" {
   }
 }
 
-data NoJoint {}
-
-test "an edit changes nothing if any one of its requests fails" {
+test "if any one of its requests fails, an edit stops there and changes nothing" {
   original = each(all_sequences("a", 5))
   policy = each(policies)
   for change in all_edits(original.items.size) {
     for refused in expected(original, change, policy).requested {
-      var words = copy original
-      expect apply(edit words, change, policy, (left, right) => {
-        if make(left, right) == refused { fail NoJoint {} }
-        make(left, right)
-      }) fails NoJoint {}
+      var words = copy original, maker = FailingMaker { refused }
+      expect apply(
+        edit words,
+        change,
+        policy,
+        (left, right) => maker.make(left, right),
+      ) fails NoJoint { wanted: refused }
 
       expect words == original
+      expect maker.requested.find(refused) == maker.requested.size - 1
     }
   }
 }

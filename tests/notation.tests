@@ -26,6 +26,18 @@ pub fn show(sequence: Words) -> Text {
 // A new joint names the items that it was made for, with $ for the end.
 pub fn make(left: Text, right: read Text?) -> Text { "({left}{right else "$"})" }
 
+pub data NoJoint { wanted: Text }
+
+// Makes joints as `make` does, except for one, and lists all that it's asked for.
+pub data FailingMaker { refused: Text, requested: List<Text> = [] }
+
+pub fn FailingMaker.make(edit self, left: Text, right: read Text?) -> Text fails NoJoint {
+  wanted = make(left, right)
+  @requested.push(wanted)
+  if wanted == @refused { fail NoJoint { wanted } }
+  wanted
+}
+
 pub fn add(left: Text, right: Text) -> Text { "{left}+{right}" }
 
 // Shows a sequence, and then any joints that its edit discarded.
