@@ -58,11 +58,17 @@ pub fn Sequence.connect<Item: Owned, Joint: Owned, E>(
   take items: List<Item>,
   make: fn(Item, read Item?) -> Joint fails E,
 ) -> Sequence<Item, Joint> fails E {
+  claim fails == (request failed)
   claim if succeeds {
     identical(result.items, old items) and not result.has_trailing()
   }
 
-  joints = List.filled_by(max(items.size - 1, 0), at => make(items[at], items[at + 1]))
+  claim if succeeds { request.calls.size == result.joints.size }
+  claim if succeeds {
+    every at in 0..result.joints.size { result.is_newly_made(at) }
+  }
+
+  joints = List.filled_by(max(items.size - 1, 0), at => request(items[at], items[at + 1], make))
   Sequence { items, joints }
 }
 

@@ -12,7 +12,7 @@ pub data OutOfJoints {}
 // Stands for any `make` at all, since `supply` may hold any joints and run out at any call.
 pub data Maker { supply: List<Int>, made: List<Int> }
 
-fn Maker.next(edit self) -> Int fails OutOfJoints {
+fn Maker.next(edit self, _left: Int, _right: Int?) -> Int fails OutOfJoints {
   joint = @supply.pop() else fail OutOfJoints {}
   @made.push(joint)
   joint
@@ -30,6 +30,18 @@ spec fn neighbors_kept_joints(before: Numbers, after: Numbers) -> Bool {
   }
 }
 
+// Whether each joint that `make` returned is between the items that `make` was given. The edits'
+// own claims go by calls of `request`, so they wouldn't notice if that passed on the wrong items.
+spec fn is_as_requested(numbers: Numbers) -> Bool {
+  every Maker.next(_, left, right) returned joint {
+    any at in 0..numbers.joints.size {
+      numbers.items[at] == left
+        and numbers.joints[at] == joint
+        and numbers.items.get(at + 1) == right
+    }
+  }
+}
+
 spec fn are_distinct(items: [Int]) -> Bool {
   every i in 0..items.size {
     every j in 0..items.size { i == j or items[i] != items[j] }
@@ -37,7 +49,12 @@ spec fn are_distinct(items: [Int]) -> Bool {
 }
 
 pub fn connect(take items: List<Int>, edit maker: Maker) -> Numbers {
-  Numbers.connect(items, (_, _) => maker.next())
+  require maker.made.is_empty()
+
+  claim fails == (old maker.supply.size < old items.size - 1)
+  claim if succeeds { result.joints == maker.made and is_as_requested(result) }
+
+  Numbers.connect(items, (left, right) => maker.next(left, right))
 }
 
 pub fn insert(
@@ -49,7 +66,7 @@ pub fn insert(
 ) -> List<Int> {
   require 0 <= at <= numbers.items.size
 
-  numbers.insert(at, item, policy, (_, _) => maker.next())
+  numbers.insert(at, item, policy, (left, right) => maker.next(left, right))
 }
 
 pub fn insert_all(
@@ -69,7 +86,7 @@ pub fn insert_all(
     neighbors_kept_joints(old numbers, numbers) and neighbors_kept_joints(run, numbers)
   }
 
-  numbers.insert_all(at, run, policy, (_, _) => maker.next())
+  numbers.insert_all(at, run, policy, (left, right) => maker.next(left, right))
 }
 
 pub fn remove(
@@ -80,7 +97,7 @@ pub fn remove(
 ) -> (Int, List<Int>) {
   require 0 <= at < numbers.items.size
 
-  numbers.remove(at, policy, (_, _) => maker.next())
+  numbers.remove(at, policy, (left, right) => maker.next(left, right))
 }
 
 pub fn cut(
@@ -98,11 +115,11 @@ pub fn cut(
 
   claim if are_distinct(old numbers.items) { neighbors_kept_joints(old numbers, numbers) }
 
-  numbers.cut(start, end, policy, (_, _) => maker.next())
+  numbers.cut(start, end, policy, (left, right) => maker.next(left, right))
 }
 
 pub fn push(edit numbers: Numbers, item: Int, policy: Policy<Int>, edit maker: Maker) -> List<Int> {
-  numbers.push(item, policy, (_, _) => maker.next())
+  numbers.push(item, policy, (left, right) => maker.next(left, right))
 }
 
 pub fn prepend(
@@ -111,7 +128,7 @@ pub fn prepend(
   policy: Policy<Int>,
   edit maker: Maker,
 ) -> List<Int> {
-  numbers.prepend(other, policy, (_, _) => maker.next())
+  numbers.prepend(other, policy, (left, right) => maker.next(left, right))
 }
 
 // Splitting a sequence anywhere and joining it again gives it back, with nothing made or discarded.
@@ -126,11 +143,11 @@ pub fn split_and_rejoin(
   claim succeeds and result.is_empty() and numbers == old numbers and maker == old maker
 
   rest = numbers.split_off(at)
-  numbers.append(rest, policy, (_, _) => maker.next())
+  numbers.append(rest, policy, (left, right) => maker.next(left, right))
 }
 
 pub fn reverse_all(edit numbers: Numbers, policy: Policy<Int>, edit maker: Maker) -> List<Int> {
-  numbers.reverse(policy, (_, _) => maker.next())
+  numbers.reverse(policy, (left, right) => maker.next(left, right))
 }
 
 pub fn reverse_range(
@@ -148,7 +165,7 @@ pub fn reverse_range(
 
   claim if are_distinct(old numbers.items) { neighbors_kept_joints(old numbers, numbers) }
 
-  numbers.reverse_range(start, end, policy, (_, _) => maker.next())
+  numbers.reverse_range(start, end, policy, (left, right) => maker.next(left, right))
 }
 
 pub fn move(
@@ -160,7 +177,7 @@ pub fn move(
 ) -> List<Int> {
   require 0 <= at < numbers.items.size, 0 <= to < numbers.items.size
 
-  numbers.move(at, to, policy, (_, _) => maker.next())
+  numbers.move(at, to, policy, (left, right) => maker.next(left, right))
 }
 
 pub fn move_range(
@@ -182,7 +199,7 @@ pub fn move_range(
   claim if are_distinct(old numbers.items) { neighbors_kept_joints(old numbers, numbers) }
 
   spec before = numbers.joints
-  discarded = numbers.move_range(start, end, to, policy, (_, _) => maker.next())
+  discarded = numbers.move_range(start, end, to, policy, (left, right) => maker.next(left, right))
   prove if policy is :keep_left | :keep_right { maker.made.is_empty() }
   prove if policy is :make_new { maker.made.size == discarded.size }
   prove if policy is :keep_left | :keep_right {
