@@ -42,6 +42,20 @@ spec fn is_as_requested(numbers: Numbers) -> Bool {
   }
 }
 
+// Whether `after` has each of the joints in `before` just once, except that two of them may have
+// given way to what they merge into.
+spec fn is_kept_or_merged(
+  after: [Int],
+  before: [Int],
+  combine: fn(take Int, take Int) -> Int,
+) -> Bool {
+  is_permutation(after, before) or any left in before {
+    any right in before {
+      is_permutation(after + [left, right], before + [combine(left, right)])
+    }
+  }
+}
+
 spec fn are_distinct(items: [Int]) -> Bool {
   every i in 0..items.size {
     every j in 0..items.size { i == j or items[i] != items[j] }
@@ -113,9 +127,32 @@ pub fn cut(
     is_permutation(numbers.joints + result.0.joints + result.1, old numbers.joints + maker.made)
   }
 
+  claim if succeeds and policy is :merge(combine) {
+    is_kept_or_merged(
+      numbers.joints + result.0.joints + result.1,
+      old numbers.joints + maker.made,
+      combine,
+    )
+  }
+
   claim if are_distinct(old numbers.items) { neighbors_kept_joints(old numbers, numbers) }
 
-  numbers.cut(start, end, policy, (left, right) => maker.next(left, right))
+  spec before = numbers.joints
+  (run, discarded) = numbers.cut(start, end, policy, (left, right) => maker.next(left, right))
+  spec after = numbers.joints + run.joints + discarded
+  spec closes_gap = 0 < start < end <= before.size
+  prove if policy is :merge(_) { maker.made.is_empty() }
+  prove if policy is :merge(_) and not closes_gap { is_permutation(after, before + maker.made) }
+  prove if policy is :merge(combine) and closes_gap {
+    (left, right) = (before[start - 1], before[end - 1])
+    is_permutation(after + [left, right], before + maker.made + [combine(left, right)])
+  } by {
+    prove numbers.joints == before[..start - 1] + [numbers.joints[start - 1]] + before[end..]
+    prove before
+      == before[..start - 1] + [before[start - 1]] + run.joints + [before[end - 1]] + before[end..]
+  }
+
+  (run, discarded)
 }
 
 pub fn push(edit numbers: Numbers, item: Int, policy: Policy<Int>, edit maker: Maker) -> List<Int> {
@@ -196,6 +233,10 @@ pub fn move_range(
     is_permutation(numbers.joints + result, old numbers.joints + maker.made)
   }
 
+  claim if succeeds and policy is :merge(combine) {
+    is_kept_or_merged(numbers.joints + result, old numbers.joints + maker.made, combine)
+  }
+
   claim if are_distinct(old numbers.items) { neighbors_kept_joints(old numbers, numbers) }
 
   spec before = numbers.joints
@@ -204,6 +245,18 @@ pub fn move_range(
   prove if policy is :make_new { maker.made.size == discarded.size }
   prove if policy is :keep_left | :keep_right {
     is_permutation(numbers.joints + discarded, before + maker.made)
+  }
+
+  prove if policy is :merge(_) and maker.made.is_empty() {
+    is_permutation(numbers.joints + discarded, before + maker.made)
+  }
+
+  prove if policy is :merge(combine) and not maker.made.is_empty() {
+    0 < start < end <= before.size
+      and is_permutation(
+        numbers.joints + discarded + [before[start - 1], before[end - 1]],
+        before + maker.made + [combine(before[start - 1], before[end - 1])],
+      )
   }
 
   discarded

@@ -104,6 +104,12 @@ pub fn Sequence.move_range<Item: Owned, Joint: Owned, E>(
   claim if policy is not :make_new or not is_moved { request.calls.size == Int(merges) }
   claim if succeeds and policy is not :make_new { result.is_empty() }
   claim if policy is not :make_new and not merges { is_permutation(@joints, before) }
+  claim if succeeds and merges and policy is :merge(combine) {
+    (left, right) = (before[start - 1], before[end - 1])
+    every request<Item, Joint> returned made {
+      is_permutation(@joints + [left, right], before + [made, combine(left, right)])
+    }
+  }
 
   if start == end or to == start { return [] }
   low = min(start, to)
@@ -192,6 +198,7 @@ fn merge_into<Joint: Owned>(
   require 0 <= at < joints.size
 
   claim joints.size == old joints.size
+  claim identical(joints, (old joints).with_item_at(at, combine(old joints[at], old right)))
 
   // Going by way of the list's end hands the joint over without shifting the others.
   left = joints.swap_remove(at)
