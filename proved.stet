@@ -3,6 +3,9 @@
 //
 // The edits' own claims say where each joint goes. Those below rule out the harm, without reference
 // to positions: a joint that's lost or reported twice, or neighbors whose joint changes.
+
+part proofs/short_forms
+
 import ./jointed { Policy, Sequence }
 
 pub type Numbers = Sequence<Int, Int>
@@ -10,9 +13,10 @@ pub type Numbers = Sequence<Int, Int>
 pub data OutOfJoints {}
 
 // Stands for any `make` at all, since `supply` may hold any joints and run out at any call.
-pub data Maker { supply: List<Int>, made: List<Int> }
+pub data Maker { supply: List<Int>, asked: List<(Int, Int?)>, made: List<Int> }
 
-fn Maker.next(edit self, _left: Int, _right: Int?) -> Int fails OutOfJoints {
+fn Maker.next(edit self, left: Int, right: Int?) -> Int fails OutOfJoints {
+  @asked.push((left, right))
   joint = @supply.pop() else fail OutOfJoints {}
   @made.push(joint)
   joint
@@ -71,18 +75,6 @@ pub fn connect(take items: List<Int>, edit maker: Maker) -> Numbers {
   Numbers.connect(items, (left, right) => maker.next(left, right))
 }
 
-pub fn insert(
-  edit numbers: Numbers,
-  at: Int,
-  item: Int,
-  policy: Policy<Int>,
-  edit maker: Maker,
-) -> List<Int> {
-  require 0 <= at <= numbers.items.size
-
-  numbers.insert(at, item, policy, (left, right) => maker.next(left, right))
-}
-
 pub fn insert_all(
   edit numbers: Numbers,
   at: Int,
@@ -101,17 +93,6 @@ pub fn insert_all(
   }
 
   numbers.insert_all(at, run, policy, (left, right) => maker.next(left, right))
-}
-
-pub fn remove(
-  edit numbers: Numbers,
-  at: Int,
-  policy: Policy<Int>,
-  edit maker: Maker,
-) -> (Int, List<Int>) {
-  require 0 <= at < numbers.items.size
-
-  numbers.remove(at, policy, (left, right) => maker.next(left, right))
 }
 
 pub fn cut(
@@ -155,19 +136,6 @@ pub fn cut(
   (run, discarded)
 }
 
-pub fn push(edit numbers: Numbers, item: Int, policy: Policy<Int>, edit maker: Maker) -> List<Int> {
-  numbers.push(item, policy, (left, right) => maker.next(left, right))
-}
-
-pub fn prepend(
-  edit numbers: Numbers,
-  other: Numbers,
-  policy: Policy<Int>,
-  edit maker: Maker,
-) -> List<Int> {
-  numbers.prepend(other, policy, (left, right) => maker.next(left, right))
-}
-
 // Splitting a sequence anywhere and joining it again gives it back, with nothing made or discarded.
 pub fn split_and_rejoin(
   edit numbers: Numbers,
@@ -181,10 +149,6 @@ pub fn split_and_rejoin(
 
   rest = numbers.split_off(at)
   numbers.append(rest, policy, (left, right) => maker.next(left, right))
-}
-
-pub fn reverse_all(edit numbers: Numbers, policy: Policy<Int>, edit maker: Maker) -> List<Int> {
-  numbers.reverse(policy, (left, right) => maker.next(left, right))
 }
 
 pub fn reverse_range(
@@ -203,18 +167,6 @@ pub fn reverse_range(
   claim if are_distinct(old numbers.items) { neighbors_kept_joints(old numbers, numbers) }
 
   numbers.reverse_range(start, end, policy, (left, right) => maker.next(left, right))
-}
-
-pub fn move(
-  edit numbers: Numbers,
-  at: Int,
-  to: Int,
-  policy: Policy<Int>,
-  edit maker: Maker,
-) -> List<Int> {
-  require 0 <= at < numbers.items.size, 0 <= to < numbers.items.size
-
-  numbers.move(at, to, policy, (left, right) => maker.next(left, right))
 }
 
 pub fn move_range(
