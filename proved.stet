@@ -46,6 +46,9 @@ spec fn is_as_requested(numbers: Numbers) -> Bool {
   }
 }
 
+// The edits' own claims count the calls of `request`, and wouldn't see one that went round it.
+spec fn is_asked_once_per_request() -> Bool { Maker.next.calls.size == jointed.request.calls.size }
+
 // Whether `after` has each of the joints in `before` just once, except that two of them may have
 // given way to what they merge into.
 spec fn is_kept_or_merged(
@@ -84,6 +87,8 @@ pub fn insert_all(
 ) -> List<Int> {
   require 0 <= at <= numbers.items.size, maker.made.is_empty()
 
+  claim fails == (Maker.next failed) and is_asked_once_per_request()
+  claim if succeeds { is_as_requested(numbers) } else { numbers == old numbers }
   claim if succeeds {
     is_permutation(numbers.joints + result, old numbers.joints + run.joints + maker.made)
   }
@@ -104,6 +109,8 @@ pub fn cut(
 ) -> (Numbers, List<Int>) {
   require 0 <= start <= end <= numbers.items.size, maker.made.is_empty()
 
+  claim fails == (Maker.next failed) and is_asked_once_per_request()
+  claim if succeeds { is_as_requested(numbers) } else { numbers == old numbers }
   claim if succeeds and policy is not :merge(_) {
     is_permutation(numbers.joints + result.0.joints + result.1, old numbers.joints + maker.made)
   }
@@ -117,6 +124,9 @@ pub fn cut(
   }
 
   claim if are_distinct(old numbers.items) { neighbors_kept_joints(old numbers, numbers) }
+  claim if succeeds and are_distinct(old numbers.items) {
+    neighbors_kept_joints(old numbers, result.0)
+  }
 
   spec before = numbers.joints
   (run, discarded) = numbers.cut(start, end, policy, (left, right) => maker.next(left, right))
@@ -134,6 +144,27 @@ pub fn cut(
   }
 
   (run, discarded)
+}
+
+pub fn append(
+  edit numbers: Numbers,
+  other: Numbers,
+  policy: Policy<Int>,
+  edit maker: Maker,
+) -> List<Int> {
+  require maker.made.is_empty()
+
+  claim fails == (Maker.next failed) and is_asked_once_per_request()
+  claim if succeeds { is_as_requested(numbers) } else { numbers == old numbers }
+  claim if succeeds {
+    is_permutation(numbers.joints + result, old numbers.joints + other.joints + maker.made)
+  }
+
+  claim if succeeds and are_distinct(numbers.items) {
+    neighbors_kept_joints(old numbers, numbers) and neighbors_kept_joints(other, numbers)
+  }
+
+  numbers.append(other, policy, (left, right) => maker.next(left, right))
 }
 
 // Splitting a sequence anywhere and joining it again gives it back, with nothing made or discarded.
@@ -160,6 +191,8 @@ pub fn reverse_range(
 ) -> List<Int> {
   require 0 <= start <= end <= numbers.items.size, maker.made.is_empty()
 
+  claim fails == (Maker.next failed) and is_asked_once_per_request()
+  claim if succeeds { is_as_requested(numbers) } else { numbers == old numbers }
   claim if succeeds {
     is_permutation(numbers.joints + result, old numbers.joints + maker.made)
   }
@@ -181,6 +214,8 @@ pub fn move_range(
     0 <= to <= numbers.items.size - (end - start),
     maker.made.is_empty()
 
+  claim fails == (Maker.next failed) and is_asked_once_per_request()
+  claim if succeeds { is_as_requested(numbers) } else { numbers == old numbers }
   claim if succeeds and policy is not :merge(_) {
     is_permutation(numbers.joints + result, old numbers.joints + maker.made)
   }
