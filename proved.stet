@@ -38,12 +38,15 @@ spec fn neighbors_kept_joints(before: Numbers, after: Numbers) -> Bool {
 // own claims go by calls of `request`, so they wouldn't notice if that passed on the wrong items.
 spec fn is_as_requested(numbers: Numbers) -> Bool {
   every Maker.next(_, left, right) returned joint {
-    any at in 0..numbers.joints.size {
-      numbers.items[at] == left
-        and numbers.joints[at] == joint
-        and numbers.items.get(at + 1) == right
-    }
+    any at in 0..numbers.joints.size { links(numbers, at, left, joint, right) }
   }
+}
+
+spec fn links(numbers: Numbers, at: Int, left: Int, joint: Int, right: Int?) -> Bool {
+  0 <= at < numbers.joints.size
+    and numbers.items[at] == left
+    and numbers.joints[at] == joint
+    and numbers.items.get(at + 1) == right
 }
 
 // The edits' own claims count the calls of `request`, and wouldn't see one that went round it.
@@ -228,6 +231,16 @@ pub fn move_range(
 
   spec before = numbers.joints
   discarded = numbers.move_range(start, end, to, policy, (left, right) => maker.next(left, right))
+
+  // Naming the four places where a new joint can go keeps this proof quick.
+  spec places = [min(start, to) - 1, to - 1, to + end - start - 1, max(end, to + end - start) - 1]
+  prove every Maker.next(_, left, right) returned joint {
+    links(numbers, places[0], left, joint, right)
+      or links(numbers, places[1], left, joint, right)
+      or links(numbers, places[2], left, joint, right)
+      or links(numbers, places[3], left, joint, right)
+  }
+
   prove if policy is :keep_left | :keep_right { maker.made.is_empty() }
   prove if policy is :make_new { maker.made.size == discarded.size }
   prove if policy is :keep_left | :keep_right {

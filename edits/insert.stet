@@ -73,6 +73,14 @@ pub fn Sequence.insert_all<Item: Owned, Joint: Owned, E>(
 
   // Only `:make_new` discards joints, and none is asked for that isn't used.
   claim if succeeds and policy is not :make_new { result.is_empty() }
+  claim if succeeds and added > 0 and policy is :make_new {
+    identical(
+      result,
+      (if splits_joint { [old @joints[at - 1]] } else { [] })
+        + (if own_trails { [] } else { old run.joints[added - 1..] }),
+    )
+  }
+
   claim if succeeds { @uses_every_request() }
   claim if succeeds {
     @joints.size + result.size == old @joints.size + old run.joints.size + request.calls.size

@@ -102,7 +102,22 @@ pub fn Sequence.move_range<Item: Owned, Joint: Owned, E>(
   }
 
   claim if policy is not :make_new or not is_moved { request.calls.size == Int(merges) }
-  claim if succeeds and policy is not :make_new { result.is_empty() }
+
+  // Only `:make_new` discards joints: those that it replaces, in the order that they had.
+  claim if succeeds and (policy is not :make_new or not is_moved) { result.is_empty() }
+  claim if succeeds and is_moved and policy is :make_new {
+    identical(
+      result,
+      (if first_changed > 0 { [before[first_changed - 1]] } else { [] })
+        + (if is_beyond_swap {
+          [before[if to > start { end - 1 } else { start - 1 }]]
+        } else {
+          []
+        })
+        + (if last_changed < before.size { [before[last_changed]] } else { [] }),
+    )
+  }
+
   claim if policy is not :make_new and not merges { is_permutation(@joints, before) }
   claim if succeeds and merges and policy is :merge(combine) {
     (left, right) = (before[start - 1], before[end - 1])

@@ -53,6 +53,14 @@ pub fn Sequence.reverse_range<Item: Owned, Joint: Owned, E>(
     request.calls.size == if renews { Int(has_left) + Int(has_right) } else { 0 }
   }
 
+  claim if succeeds {
+    identical(
+      result,
+      (if renews and has_left { [old @joints[start - 1]] } else { [] })
+        + (if renews and has_right { [old @joints[end - 1]] } else { [] }),
+    )
+  }
+
   if end - start < 2 { return [] }
   var discarded = List<Joint>()
   if policy is :make_new {
