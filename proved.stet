@@ -4,7 +4,7 @@
 // The edits' own claims say where each joint goes. Those below rule out the harm, without reference
 // to positions: a joint that's lost or reported twice, or neighbors whose joint changes.
 
-part proofs/short_forms
+part proofs/short_forms, proofs/access
 
 import ./jointed { Policy, Sequence }
 

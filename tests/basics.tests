@@ -12,6 +12,7 @@ test "parts are accepted only if they alternate" {
 }
 
 expect "{Mismatch { items: 3, joints: 1 }}" == "3 items can't alternate with 1 joint"
+expect "{NoItems {}}" == "a trailing joint needs an item to follow"
 expect parse("a 1 b") == parse("a 1 b") and parse("a 1 b") != parse("a 1 b 2")
 expect show(Words.connect(["a", "b", "c"], make)) == "a (ab) b (bc) c"
 expect show(Words.connect(["a"], make)) == "a" and show(Words.connect([], make)) == ""
