@@ -1,7 +1,9 @@
 // Compares the edits with a model that knows nothing of their positions or cases. It's told what
 // order the items end up in, and works out each joint from who was next to whom.
 import jointed { Policy }
-import ./notation { FailingMaker, NoJoint, Words, add, make, policies }
+import sim
+import tasks
+import ./notation { FailingMaker, NoJoint, Words, add, make, parse, policies }
 
 // A joint, with the names of the items on each side. The end is called $.
 data Link { left: Text, joint: Text, right: Text }
@@ -239,4 +241,41 @@ test "if any one of its requests fails, an edit stops there and changes nothing"
       expect maker.requested.find(refused) == maker.requested.size - 1
     }
   }
+}
+
+// These include the edits that would have nothing to do, which could return before they noticed.
+test "an edit that's out of range panics" {
+  words = parse(each("a 1 b 2 c", "a 1 b 2 c 3"))
+  (before, beyond) = (-1, 4)
+  at = each(before, beyond)
+  no_item = each(before, 3)
+  changes: List<Edit> = [
+    :insert(at, "x"),
+    :insert_all(at, parse("")),
+    :remove(no_item),
+    :cut(at, at),
+    :cut(2, 1),
+    :move(no_item, no_item),
+    :move(no_item, 1),
+    :move(1, no_item),
+    :move_range(at, at, 0),
+    :move_range(1, 1, at),
+    :move_range(2, 1, 2),
+    :move_range(0, 2, 2),
+    :reverse_range(at, at),
+    :reverse_range(2, 1),
+  ]
+
+  sim.allow_panics(changes.size + 1)
+  for change in changes {
+    expect tasks.isolated(f: () => actual(words, change, :keep_left)) fails tasks.StopReport {
+      reason: :panic,
+      ..,
+    }
+  }
+
+  expect tasks.isolated(f: () => {
+    var rest = copy words
+    rest.split_off(at)
+  }) fails tasks.StopReport { reason: :panic, .. }
 }
