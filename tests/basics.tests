@@ -84,3 +84,17 @@ test "items and joints needn't be copyable" {
   expect wagon.number == 2 and spares.map(spare => spare.number) == [0]
   expect train.joints.map(coupler => coupler.number) == [2, 3, 1]
 }
+
+test "runs that can't be copied can be cut, reordered and joined" {
+  var train =
+    Sequence<Wagon, Coupler>.connect(List.filled_by(5, number => Wagon { number }), couple)
+  (run, _) = train.cut(1, 3, :keep_left, couple)
+  _ = train.prepend(run, :keep_left, couple)
+  _ = train.reverse(:keep_left, couple)
+  rear = train.split_off(3)
+  _ = train.insert(0, Wagon { number: 5 }, :keep_left, couple)
+  _ = train.append(rear, :keep_left, couple)
+  _ = train.set_trailing(Coupler { number: 9 })
+  expect train.items.map(wagon => wagon.number) == [5, 4, 3, 0, 2, 1]
+  expect train.joints.map(coupler => coupler.number) == [5, 3, 0, 2, 1, 9]
+}
