@@ -12,12 +12,14 @@ pub type Numbers = Sequence<Int, Int>
 
 pub data OutOfJoints {}
 
-// Stands for any `make` at all, since `supply` may hold any joints and run out at any call.
-pub data Maker { supply: List<Int>, asked: List<(Int, Int?)>, made: List<Int> }
+// Stands for any `make` at all, since `supply` may hold any answers. A none makes just that call
+// fail, so an edit that tried again could get a joint.
+pub data Maker { supply: List<Int?>, asked: List<(Int, Int?)>, made: List<Int> }
 
 fn Maker.next(edit self, left: Int, right: Int?) -> Int fails OutOfJoints {
   @asked.push((left, right))
-  joint = @supply.pop() else fail OutOfJoints {}
+  answer = @supply.pop() else fail OutOfJoints {}
+  joint = answer else fail OutOfJoints {}
   @made.push(joint)
   joint
 }
@@ -75,7 +77,7 @@ spec fn are_distinct(items: [Int]) -> Bool {
 pub fn connect(take items: List<Int>, edit maker: Maker) -> Numbers {
   require maker.made.is_empty()
 
-  claim fails == (old maker.supply.size < old items.size - 1)
+  claim fails == (Maker.next failed) and is_asked_once_per_request()
   claim if succeeds { result.joints == maker.made and is_as_requested(result) }
 
   Numbers.connect(items, (left, right) => maker.next(left, right))
