@@ -69,14 +69,33 @@ Each edit ends with a policy and `make`, and returns the discarded joints. `make
 Positions count items from 0, and a range leaves out its `end`. As with a List, an edit that's out of range panics, and inserting or removing shifts what comes after. A move or a reversal only touches the items that it reorders. Neither items nor joints need to be copyable.
 
 ## What's proved
-For any types, items and joints always alternate, and the package's own indexes and arithmetic are safe if your positions are in range.
+The proofs are for sequences of Ints, of any length, whatever `make` and the merge function return. The package can't look inside an item or a joint, but a proof about your own types takes a claim in your own program. They say nothing of a call in which your `make` or merge function panics.
 
-These are proved of `insert_all`, `append`, `cut`, `move_range` and `reverse_range`, on sequences of Ints, whatever `make` and the merge function return:
-- The items end up just where you asked.
+Of every edit in the first table above, short forms included:
+- Items and joints still alternate, and the package's own indexes and arithmetic are safe if your positions are in range.
+- The items end up just where you asked, and `remove` and `cut` hand back the ones that they took out.
 - Two items that stay neighbors keep their joint, and new neighbors get the one that the policy chooses.
-- `make` is called only where the policy leaves no joint to reuse, and is given that joint's real neighbors.
-- Each joint is either kept, merged, or reported once as discarded.
-- An edit fails only if `make` does, and then the sequence is as it was.
-- `split_off` and then `append` give back the same sequence, under any policy but `:make_new`.
+- `make` is called only where the policy leaves no joint to reuse, and what it returns goes between the items that it was given.
+- Under each of the four policies, every joint is either kept, merged, or reported once as discarded. The discarded ones are in the order that they had, with an inserted run's last.
+- An edit fails if `make` does and not otherwise, and then the sequence is as it was.
 
-The other edits are short calls of those five. Where they put the items is proved, and that they pass the joints on is only tested. So are the joints that `connect` makes, and the order of the discarded ones. The tests also compare the five with a plain model, for every position and policy on sequences of up to seven items.
+Those are claimed of `insert_all`, `append`, `cut`, `move_range` and `reverse_range`, in edits/ and proved.stet. Each of the other six is proved to do just what one of those does, down to the calls of `make` and their order (proofs/short_forms.stet).
+
+Of the other calls:
+- `connect` asks for one joint for each two neighbors, and puts it between them. It fails if `make` does and not otherwise.
+- `from_parts` accepts just the lists that can alternate, and neither it nor `into_parts` alters them.
+- `split_off` and then `append` give back the same sequence, under any policy but `:make_new`.
+- `item`, `joint_after` and `trailing` find the right one, and a change made through the first two alters nothing else.
+- `set_trailing` and `remove_trailing` change only the trailing joint, and return the previous one.
+
+## What's checked at run time
+- A position that's out of range panics.
+- Alternation is a condition of the type itself, so it holds for any items and joints. Wherever your build doesn't prove it for your types, it's checked.
+
+## What's only tested
+- A failure reaches you just as `make` gave it, and `make` isn't called again after it.
+- Items and joints needn't be copyable.
+- A short move or reversal, a `push`, and removing the last item stay quick on a million items.
+- A change made through `trailing`, the numbers in a `Mismatch`, and the failures' messages.
+
+The tests also compare all eleven edits with a plain model, for every position and policy on sequences of up to seven items, and on up to five they make each request for a joint fail in turn.
