@@ -2,6 +2,8 @@
 import jointed { Policy, Sequence }
 import tasks
 
+type Numbers = Sequence<Int, Int>
+
 const size = 1_000_000
 const rounds = 20_000
 
@@ -12,7 +14,7 @@ fn larger(left: Int, right: Int) -> Int { max(left, right) }
 test "short moves and reversals, and edits at the end, stay quick on a million items" {
   policy: Policy<Int> = each(:keep_left, :keep_right, :merge(larger), :make_new)
   items = List.filled_by(size, n => n)
-  var numbers = Sequence<Int, Int>.connect(items, unit)
+  var numbers = Numbers.connect(items, unit)
   for _ in 0..rounds {
     _ = numbers.move(1, 3, policy, unit)
     _ = numbers.move(3, 1, policy, unit)
@@ -32,7 +34,7 @@ const limits = tasks.Limits { memory: 4_000_000 }
 
 test "a joint that a long cut discards doesn't hold on to the run's memory" {
   kept = tasks.isolated(limits, f: () => {
-    var numbers = Sequence<Int, Int>.connect(List.filled(long, 0), unit)
+    var numbers = Numbers.connect(List.filled(long, 0), unit)
     var history = List<List<Int>>()
     for _ in 0..100 {
       (run, discarded) = numbers.cut(1, long - 1, :keep_left, unit)
@@ -44,4 +46,44 @@ test "a joint that a long cut discards doesn't hold on to the run's memory" {
   })
 
   expect kept == 100
+}
+
+// Makes each edit reach across the sequence, and keeps every short list that it returns. The
+// sequence ends up with as many items as it had.
+fn edit_far_and_wide(edit numbers: Numbers, policy: Policy<Int>, edit kept: List<List<Int>>) {
+  for (start, end) in [(0, long - 1), (1, long - 1), (1, long), (0, long)] {
+    (run, discarded) = numbers.cut(start, end, policy, unit)
+    kept.push(discarded)
+    kept.push(numbers.insert_all(start, run, policy, unit))
+    kept.push(numbers.reverse_range(start, end, policy, unit))
+    kept.push(numbers.move_range(start, end, if start > 0 { 0 } else { long - end }, policy, unit))
+  }
+
+  kept.push(numbers.append(numbers.split_off(1), policy, unit))
+  kept.push(numbers.prepend(numbers.split_off(1), policy, unit))
+  kept.push(numbers.move(1, long - 2, policy, unit))
+  kept.push(numbers.reverse(policy, unit))
+  kept.push(numbers.remove(1, policy, unit).1)
+  kept.push(numbers.insert(1, 0, policy, unit))
+
+  keep_parts(numbers.cut(1, 3, policy, unit).0, edit kept)
+  keep_parts(numbers.split_off(long - 4), edit kept)
+  for _ in 0..4 { kept.push(numbers.push(0, policy, unit)) }
+}
+
+fn keep_parts(take run: Numbers, edit kept: List<List<Int>>) {
+  (items, joints) = run.into_parts()
+  kept.push(items)
+  kept.push(joints)
+}
+
+test "nothing short that an edit returns holds on to a long sequence's memory" {
+  policy: Policy<Int> = each(:keep_left, :keep_right, :merge(larger), :make_new)
+  final_size = tasks.isolated(limits, f: () => {
+    var numbers = Numbers.connect(List.filled(long, 0), unit), kept = List<List<Int>>()
+    for _ in 0..100 { edit_far_and_wide(edit numbers, policy, edit kept) }
+    numbers.items.size
+  })
+
+  expect final_size == long
 }
