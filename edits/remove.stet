@@ -75,8 +75,12 @@ pub fn Sequence.cut<Item: Owned, Joint: Owned, E>(
 
   gap = start - Int(has_left)
   items = take_range(edit @items, start, end)
-  var outer = take_range(edit @joints, gap, end - 1 + Int(has_right))
-  inner = take_range(edit outer, start - gap, end - 1 - gap)
+  var inner = take_range(edit @joints, gap, end - 1 + Int(has_right))
+
+  // A list keeps its memory as it shrinks, so the discarded joints get a new one.
+  var outer = List<Joint>()
+  if has_left { outer.push(inner.remove(0)) }
+  if has_right { outer.push(inner.remove(inner.size - 1)) }
   if has_left and has_right {
     joint = match policy {
       :keep_left => outer.remove(0)
