@@ -72,7 +72,8 @@ Positions count items from 0, and a range leaves out its `end`. As with a List, 
 The proofs are for sequences of Ints, of any length, whatever `make` and the merge function return. The package can't look inside an item or a joint, but a proof about your own types takes a claim in your own program. They say nothing of a call in which your `make` or merge function panics.
 
 Of every edit in the first table above, short forms included:
-- Items and joints still alternate, and the package's own indexes and arithmetic are safe if your positions are in range.
+- Items and joints still alternate.
+- The package doesn't panic if your positions are in range. That's proved of `connect` and `split_off` too.
 - The items end up just where you asked, and `remove` and `cut` hand back the ones that they took out.
 - Two items that stay neighbors keep their joint, and new neighbors get the one that the policy chooses.
 - `make` is called only where the policy leaves no joint to reuse, and what it returns goes between the items that it was given.

@@ -2,7 +2,8 @@
 // function that takes a closure are proved for the calls that are made here.
 //
 // The edits' own claims say where each joint goes. Those below rule out the harm, without reference
-// to positions: a joint that's lost or reported twice, or neighbors whose joint changes.
+// to positions: a joint that's lost or reported twice, neighbors whose joint changes, or a panic.
+// The ranges are written out again here, so that an edit can't narrow its own unnoticed.
 
 part proofs/short_forms, proofs/access
 
@@ -77,6 +78,7 @@ spec fn are_distinct(items: [Int]) -> Bool {
 pub fn connect(take items: List<Int>, edit maker: Maker) -> Numbers {
   require maker.made.is_empty()
 
+  claim never panics
   claim fails == (Maker.next failed) and is_asked_once_per_request()
   claim if succeeds { result.joints == maker.made and is_as_requested(result) }
 
@@ -92,6 +94,7 @@ pub fn insert_all(
 ) -> List<Int> {
   require 0 <= at <= numbers.items.size, maker.made.is_empty()
 
+  claim never panics
   claim fails == (Maker.next failed) and is_asked_once_per_request()
   claim if succeeds { is_as_requested(numbers) } else { numbers == old numbers }
   claim if succeeds {
@@ -114,6 +117,7 @@ pub fn cut(
 ) -> (Numbers, List<Int>) {
   require 0 <= start <= end <= numbers.items.size, maker.made.is_empty()
 
+  claim never panics
   claim fails == (Maker.next failed) and is_asked_once_per_request()
   claim if succeeds { is_as_requested(numbers) } else { numbers == old numbers }
   claim if succeeds and policy is not :merge(_) {
@@ -159,6 +163,7 @@ pub fn append(
 ) -> List<Int> {
   require maker.made.is_empty()
 
+  claim never panics
   claim fails == (Maker.next failed) and is_asked_once_per_request()
   claim if succeeds { is_as_requested(numbers) } else { numbers == old numbers }
   claim if succeeds {
@@ -181,6 +186,7 @@ pub fn split_and_rejoin(
 ) -> List<Int> {
   require 0 <= at <= numbers.items.size, policy is not :make_new
 
+  claim never panics
   claim succeeds and result.is_empty() and numbers == old numbers and maker == old maker
 
   rest = numbers.split_off(at)
@@ -196,6 +202,7 @@ pub fn reverse_range(
 ) -> List<Int> {
   require 0 <= start <= end <= numbers.items.size, maker.made.is_empty()
 
+  claim never panics
   claim fails == (Maker.next failed) and is_asked_once_per_request()
   claim if succeeds { is_as_requested(numbers) } else { numbers == old numbers }
   claim if succeeds {
@@ -219,6 +226,7 @@ pub fn move_range(
     0 <= to <= numbers.items.size - (end - start),
     maker.made.is_empty()
 
+  claim never panics
   claim fails == (Maker.next failed) and is_asked_once_per_request()
   claim if succeeds { is_as_requested(numbers) } else { numbers == old numbers }
   claim if succeeds and policy is not :merge(_) {

@@ -35,6 +35,7 @@ pub fn short_form_is_core_edit(
 ) -> Bool {
   require change.is_in_range(numbers.items.size)
 
+  claim never panics
   claim result
 
   var short = Outcome { numbers, maker }, core = Outcome { numbers, maker }
