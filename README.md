@@ -78,15 +78,15 @@ Of every edit in the first table above, short forms included:
 - Two items that stay neighbors keep their joint, and new neighbors get the one that the policy chooses.
 - `make` is called only where the policy leaves no joint to reuse, and what it returns goes between the items that it was given.
 - Under each of the four policies, every joint is either kept, merged, or reported once as discarded. The discarded ones are in the order that they had, with an inserted run's last.
-- An edit fails if `make` does and not otherwise, and then the sequence is as it was.
+- An edit fails if `make` does and not otherwise, and then the sequence is as it was. `make` isn't called again once it has failed.
 
 Those are claimed of `insert_all`, `append`, `cut`, `move_range` and `reverse_range`, in edits/ and proved.stet. Each of the other six is proved to do just what one of those does, down to the calls of `make` and their order (proofs/short_forms.stet).
 
 Of the other calls:
-- `connect` asks for one joint for each two neighbors, and puts it between them. It fails if `make` does and not otherwise.
-- `from_parts` accepts just the lists that can alternate, and neither it nor `into_parts` alters them.
+- `connect` asks for one joint for each two neighbors, and puts it between them. It fails if `make` does and not otherwise, and then asks for no more.
+- `from_parts` accepts just the lists that can alternate, and neither it nor `into_parts` alters them. A `Mismatch` has their sizes.
 - `split_off` and then `append` give back the same sequence, under any policy but `:make_new`.
-- `item`, `joint_after` and `trailing` find the right one, and a change made through the first two alters nothing else.
+- `item`, `joint_after` and `trailing` find the right one, and a change made through one of them alters nothing else.
 - `set_trailing` and `remove_trailing` change only the trailing joint, and return the previous one.
 
 ## What's checked at run time
@@ -94,9 +94,9 @@ Of the other calls:
 - Alternation is a condition of the type itself, so it holds for any items and joints. Wherever your build doesn't prove it for your types, it's checked.
 
 ## What's only tested
-- A failure reaches you just as `make` gave it, and `make` isn't called again after it.
+- A failure reaches you just as `make` gave it.
 - Items and joints needn't be copyable.
 - A short move or reversal, a `push`, and removing the last item stay quick on a million items.
-- A change made through `trailing`, the numbers in a `Mismatch`, and the failures' messages.
+- The failures' messages.
 
 The tests also compare all eleven edits with a plain model, for every position and policy on sequences of up to seven items, and on up to five they make each request for a joint fail in turn.

@@ -46,6 +46,10 @@ pub fn Sequence.from_parts(
     identical(result.items, old items) and identical(result.joints, old joints)
   }
 
+  claim if fails Mismatch(sizes) {
+    sizes.items == old items.size and sizes.joints == old joints.size
+  }
+
   if joints.size < items.size - 1 or joints.size > items.size {
     fail Mismatch { items: items.size, joints: joints.size }
   }

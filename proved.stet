@@ -80,6 +80,7 @@ pub fn connect(take items: List<Int>, edit maker: Maker) -> Numbers {
 
   claim never panics
   claim fails == (Maker.next failed) and is_asked_once_per_request()
+  claim before Maker.next { Maker.next never failed }
   claim if succeeds { result.joints == maker.made and is_as_requested(result) }
 
   Numbers.connect(items, (left, right) => maker.next(left, right))
@@ -96,6 +97,7 @@ pub fn insert_all(
 
   claim never panics
   claim fails == (Maker.next failed) and is_asked_once_per_request()
+  claim before Maker.next { Maker.next never failed }
   claim if succeeds { is_as_requested(numbers) } else { numbers == old numbers }
   claim if succeeds {
     is_permutation(numbers.joints + result, old numbers.joints + run.joints + maker.made)
@@ -119,6 +121,7 @@ pub fn cut(
 
   claim never panics
   claim fails == (Maker.next failed) and is_asked_once_per_request()
+  claim before Maker.next { Maker.next never failed }
   claim if succeeds { is_as_requested(numbers) } else { numbers == old numbers }
   claim if succeeds and policy is not :merge(_) {
     is_permutation(numbers.joints + result.0.joints + result.1, old numbers.joints + maker.made)
@@ -165,6 +168,7 @@ pub fn append(
 
   claim never panics
   claim fails == (Maker.next failed) and is_asked_once_per_request()
+  claim before Maker.next { Maker.next never failed }
   claim if succeeds { is_as_requested(numbers) } else { numbers == old numbers }
   claim if succeeds {
     is_permutation(numbers.joints + result, old numbers.joints + other.joints + maker.made)
@@ -204,6 +208,7 @@ pub fn reverse_range(
 
   claim never panics
   claim fails == (Maker.next failed) and is_asked_once_per_request()
+  claim before Maker.next { Maker.next never failed }
   claim if succeeds { is_as_requested(numbers) } else { numbers == old numbers }
   claim if succeeds {
     is_permutation(numbers.joints + result, old numbers.joints + maker.made)
@@ -228,6 +233,7 @@ pub fn move_range(
 
   claim never panics
   claim fails == (Maker.next failed) and is_asked_once_per_request()
+  claim before Maker.next { Maker.next never failed }
   claim if succeeds { is_as_requested(numbers) } else { numbers == old numbers }
   claim if succeeds and policy is not :merge(_) {
     is_permutation(numbers.joints + result, old numbers.joints + maker.made)

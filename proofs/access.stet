@@ -27,6 +27,15 @@ pub fn change_joint(edit numbers: Numbers, at: Int, value: Int) {
   if edit numbers.joint_after(at) is some(joint) { joint = value }
 }
 
+pub fn change_trailing(edit numbers: Numbers, value: Int) {
+  require numbers.joints.size == numbers.items.size, numbers.items.size > 0
+
+  claim numbers.items == old numbers.items
+  claim numbers.joints == (old numbers.joints)[..numbers.items.size - 1] + [value]
+
+  if edit numbers.trailing() is some(joint) { joint = value }
+}
+
 // Taking the trailing joint off and putting it back changes nothing, and discards nothing.
 pub fn remove_and_restore_trailing(edit numbers: Numbers) -> Int? {
   claim succeeds and result is none and numbers == old numbers
