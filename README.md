@@ -95,6 +95,7 @@ Of the other calls:
 
 ## What's only tested
 - A failure reaches you just as `make` gave it.
+- `make` can use a port and wait, and a move whose time runs out partway changes nothing.
 - Items and joints needn't be copyable.
 - A short move or reversal, a `push`, and removing the last item stay quick on a million items.
 - The failures' messages.

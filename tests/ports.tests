@@ -1,0 +1,24 @@
+// A `make` may ask an outside service for its joints, and so may wait in the middle of an edit.
+import tasks
+import ./notation { make, outcome, parse, show }
+
+// Takes a second over each joint, and gives up if it's interrupted.
+fn make_slowly(left: Text, right: read Text?) -> Text {
+  if tasks.sleep(1s) is not :woke { fail NoAnswer {} }
+  make(left, right)
+}
+
+const five = "a 1 b 2 c 3 d 4 e"
+
+test "make can wait for its joints" {
+  var words = parse(five)
+  discarded = words.move(1, 3, :make_new, make_slowly)
+  expect outcome(words, discarded) == "a (ac) c 3 d (db) b (be) e / 1 2 4"
+}
+
+test "an edit whose time runs out at any of its three requests changes nothing" {
+  var words = parse(five)
+  time = each(0.5s, 1.5s, 2.5s)
+  expect tasks.within(time, () => words.move(1, 3, :make_new, make_slowly)) fails NoAnswer {}
+  expect show(words) == five
+}
