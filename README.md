@@ -38,13 +38,14 @@ Here the letters are items, the digits are joints and `*` is a new joint. What's
 | `:make_new` | `a * x * b` [1] | `a * c` [1, 2] | `a * c 3 d * b * e` [1, 2, 4] | `a * c 2 b * d` [1, 3] |
 
 - `:keep_left` lets an item keep the joint after it, and `:keep_right` the one before it.
-- `:merge` takes a named function, and merges the two joints that a removed or moved item leaves behind. Elsewhere it keeps from the left.
+- `:merge` takes a named function, which can't fail or use ports, and merges the two joints that a removed or moved item leaves behind. Elsewhere it keeps from the left.
 - Those three use any joint that would otherwise be discarded before they ask for a new one. So if a joint only makes sense between the two items that it was made for, choose `:make_new`.
 - Under every policy, two items that stay neighbors keep their joint, even if they change places. The joint isn't altered, so turn it around yourself if it has a direction.
+- So moving one item by just one place carries no joint along, and merges none. Under all but `:make_new`, moving `b` past `c` in `a 1 b 2 c 3 d` gives `a 1 c 2 b 3 d`.
 - A trailing joint is treated as if it led to one more item, which never moves.
 
 ## Calls
-Each edit ends with a policy and `make`, and returns the discarded joints. `make` is a function or a closure, which is given the items on each side of a new joint. It may use ports, and if it fails, the edit fails in the same way and changes nothing.
+Each edit ends with a policy and `make`, and returns the discarded joints. `make` is a function or a closure, which is given the items on each side of a new joint. It may use ports, and if it fails, the edit fails in the same way and leaves the sequence as it was. What you passed in to be inserted or joined is then dropped, along with any joints that were already made.
 
 | Edit | What it does |
 |-|-|
@@ -66,7 +67,7 @@ Each edit ends with a policy and `make`, and returns the discarded joints. `make
 | `set_trailing(joint)`, `remove_trailing()` | Returns the previous one, if any. Setting one on an empty sequence fails with `NoItems`. |
 | `split_off(at)` | Returns the items from `at` on. The joint at the cut stays behind as the trailing one. |
 
-Positions count items from 0, and a range leaves out its `end`. As with a List, an edit that's out of range panics, and inserting or removing shifts what comes after. A move or a reversal only touches the items that it reorders. Neither items nor joints need to be copyable.
+Positions count items from 0, and a range leaves out its `end`. As with a List, an edit that's out of range panics, and inserting or removing shifts what comes after. A move or a reversal only touches the items that it reorders. Neither items nor joints need to be copyable, but they have to own their data, and can't be `must finish`.
 
 ## What's proved
 The proofs are for sequences of Ints, of any length, whatever `make` and the merge function return. The package can't look inside an item or a joint, but a proof about your own types takes a claim in your own program. They say nothing of a call in which your `make` or merge function panics.
@@ -98,6 +99,7 @@ Of the other calls:
 - `make` can use a port and wait, and a move whose time runs out partway changes nothing.
 - Items and joints needn't be copyable.
 - A short move or reversal, a `push`, and removing the last item stay quick on a million items.
+- The short lists that an edit returns don't hold on to a long sequence's memory.
 - The failures' messages.
 
 The tests also compare all eleven edits with a plain model, for every position and policy on sequences of up to seven items, and on up to five they make each request for a joint fail in turn.

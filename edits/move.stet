@@ -4,6 +4,7 @@
 part of jointed
 
 // Moves the item at `at` so that its position is `to`, and returns the joints that were discarded.
+// If it only swaps with a neighbor, they keep the joint between them, so none is carried or merged.
 pub fn Sequence.move<Item: Owned, Joint: Owned, E>(
   edit self,
   at: Int,
@@ -24,7 +25,7 @@ pub fn Sequence.move<Item: Owned, Joint: Owned, E>(
 // Moves the items from `start` up to but not including `end` so that the first one's position is
 // `to`, and returns the joints that were discarded. `:keep_left` and `:keep_right` neither make nor
 // discard any. `:merge` merges the two that the run leaves behind, and so has to make one where it
-// lands.
+// lands. But if just two items swap, this does what `reverse_range` would.
 pub fn Sequence.move_range<Item: Owned, Joint: Owned, E>(
   edit self,
   start: Int,
