@@ -3,35 +3,14 @@
 import jointed { Policy }
 import sim
 import tasks
+import ./links { Link, Slot, all_sequences, fill, links_of }
 import ./notation { FailingMaker, NoJoint, Words, add, make, parse, policies }
-
-// A joint, with the names of the items on each side. The end is called $.
-data Link { left: Text, joint: Text, right: Text }
-
-fn links_of(words: Words) -> List<Link> {
-  List.filled_by(words.joints.size, at => Link {
-    left: words.items[at],
-    joint: words.joints[at],
-    right: words.items.get(at + 1) else "$",
-  })
-}
 
 // What an edit is meant to do to the items. `lifted` are those that it takes out or moves.
 data Goal { items: List<Text>, has_trailing: Bool, lifted: List<Text> = [] }
 
 // `removed` holds the items that the edit handed back, with the joints between them.
 data Outcome { words: Words, removed: Words, requested: List<Text>, discarded: List<Text> }
-
-data Slot { left: Text, right: Text, joint: Text? = none }
-
-// Gives each slot that has no joint yet the first one that suits it.
-fn fill(edit slots: List<Slot>, edit unused: List<Link>, suits: fn(Slot, Link) -> Bool) {
-  for edit slot in slots {
-    if slot.joint is none and unused.find_where(link => suits(slot, link)) is some(at) {
-      slot.joint = unused.remove(at).joint
-    }
-  }
-}
 
 fn merge_around(lifted: [Text], edit slots: List<Slot>, edit unused: List<Link>) {
   for edit slot in slots {
@@ -176,23 +155,6 @@ fn actual(original: Words, change: Edit, policy: Policy<Text>) -> Outcome {
   })
 
   Outcome { words, removed, requested: requested.sorted(), discarded }
-}
-
-// Every shape of sequence with up to `most` items, whose items and joints all differ.
-fn all_sequences(prefix: Str, most: Int) -> List<Words> {
-  var all = List<Words>()
-  for size in 0..=most {
-    for joints in max(size - 1, 0)..=size {
-      all.push(
-        Words.from_parts(
-          List.filled_by(size, n => "{prefix}{n}"),
-          List.filled_by(joints, n => "after_{prefix}{n}"),
-        )
-      )
-    }
-  }
-
-  all
 }
 
 fn all_edits(size: Int) -> List<Edit> {
