@@ -106,6 +106,21 @@ test "if any one of its requests fails, a rearrangement stops there and changes 
   }
 }
 
+test "a filter gives what rearranging gives" {
+  original = each(all_sequences("a", 6))
+  policy = each(policies)
+  for order in all_orders(original.items.size).filter(order => order.is_sorted()) {
+    wanted = rearranged(original, order, policy)
+    var words = original, requested = List<Text>()
+    (removed, discarded) = words.filter(
+      item => wanted.words.items.has(item),
+      policy,
+      (left, right) => record(edit requested, left, right),
+    )
+    expect Outcome { words, removed, requested, discarded } == wanted
+  }
+}
+
 fn positions(words: Words) -> List<Int> { List.filled_by(words.items.size, at => at) }
 
 test "removing one item gives what rearranging gives" {
