@@ -98,3 +98,23 @@ test "runs that can't be copied can be cut, reordered and joined" {
   expect train.items.map(wagon => wagon.number) == [5, 4, 3, 0, 2, 1]
   expect train.joints.map(coupler => coupler.number) == [5, 3, 0, 2, 1, 9]
 }
+
+test "what can't be copied can be filtered, sorted and rearranged" {
+  var train =
+    Sequence<Wagon, Coupler>.connect(List.filled_by(6, number => Wagon { number }), couple)
+  (filtered, _) = train.filter(wagon => wagon.number != 2, :merge(keep_first), couple)
+  _ = train.sort_by(wagon => -wagon.number, :keep_left, couple)
+  (left_out, spares) = train.rearrange([3, 0, 1], :make_new, couple)
+  expect filtered.map(wagon => wagon.number) == [2]
+  expect left_out.map(wagon => wagon.number) == [3, 0]
+  expect spares.map(spare => spare.number) == [3, 1, 0]
+  expect train.items.map(wagon => wagon.number) == [1, 5, 4]
+  expect train.joints.map(coupler => coupler.number) == [1, 4]
+}
+
+test "an item or a joint that's none isn't lost in a rearrangement" {
+  var gaps = Sequence<Int?, Int?>.from_parts([none, 1, none, 3], [none, 1, none])
+  (removed, discarded) = gaps.rearrange([3, 0, 1], :make_new, (_, _) => none)
+  expect gaps.items == [3, none, 1] and gaps.joints == [none, none]
+  expect removed == [none] and discarded == [1, none]
+}

@@ -121,6 +121,22 @@ test "a filter gives what rearranging gives" {
   }
 }
 
+test "a sort gives what rearranging gives" {
+  original = each(all_sequences("a", 6))
+  policy = each(policies)
+  size = original.items.size
+  for order in all_orders(size).filter(order => order.size == size) {
+    wanted = rearranged(original, order, policy)
+    var words = original, requested = List<Text>()
+    discarded = words.sort_by(
+      item => wanted.words.items.find(item) else never,
+      policy,
+      (left, right) => record(edit requested, left, right),
+    )
+    expect Outcome { words, requested, discarded } == wanted
+  }
+}
+
 fn positions(words: Words) -> List<Int> { List.filled_by(words.items.size, at => at) }
 
 test "removing one item gives what rearranging gives" {
