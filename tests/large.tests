@@ -1,5 +1,6 @@
 // A wasteful edit would give the same answers, so only its time or its memory shows it.
 import jointed { Policy, Sequence }
+import random
 import tasks
 
 type Numbers = Sequence<Int, Int>
@@ -86,4 +87,61 @@ test "nothing short that an edit returns holds on to a long sequence's memory" {
   })
 
   expect final_size == long
+}
+
+test "nothing short that a filter, a sort or a rearrangement returns holds on to its memory" {
+  policy: Policy<Int> = each(:keep_left, :keep_right, :merge(larger), :make_new)
+  final_size = tasks.isolated(limits, f: () => {
+    var numbers = Numbers.connect(List.filled_by(long, n => n), unit), kept = List<List<Int>>()
+    for round in 1..=50 {
+      (filtered, first_discarded) = numbers.filter(n => n != round, policy, unit)
+      var order = List.filled_by(numbers.items.size - 1, at => at)
+      order.swap(1, 3)
+      (left_out, next_discarded) = numbers.rearrange(order, policy, unit)
+      kept.push(filtered)
+      kept.push(first_discarded)
+      kept.push(left_out)
+      kept.push(next_discarded)
+      kept.push(numbers.sort_by(n => n, policy, unit))
+    }
+
+    numbers.items.size
+  })
+
+  expect final_size == long - 100
+}
+
+fn add(left: Int, right: Int) -> Int { left + right }
+
+test "the even items of a million are kept, and their joints are added up" {
+  var numbers = Numbers.connect(List.filled_by(size, n => n), unit)
+  (removed, discarded) = numbers.filter(n => n % 2 == 0, :merge(add), unit)
+  expect numbers.items == List.filled_by(size / 2, n => 2 * n)
+  expect numbers.joints == List.filled(size / 2 - 1, 2)
+  expect removed == List.filled_by(size / 2, n => 2 * n + 1) and discarded == [1]
+}
+
+test "a million items are shuffled, and then sorted by a key with many ties" {
+  policy: Policy<Int> = each(:keep_left, :keep_right, :merge(add), :make_new)
+  var numbers = Numbers.connect(List.filled_by(size, n => n), unit)
+  var order = copy numbers.items, rng = random.new(1)
+  rng.shuffle(edit order)
+  _ = numbers.rearrange(order, policy, unit)
+  expect numbers.items == order
+
+  _ = numbers.sort_by(n => n % 3, policy, unit)
+  expect numbers.items == [0, 1, 2].flat_map(key => order.filter(n => n % 3 == key))
+}
+
+// These orders would take hours if each place searched afresh for a spare, or through a whole gap.
+test "a million items stay quick where many places take a spare, or span a long gap" {
+  policy: Policy<Int> = each(:keep_right, :merge(add))
+  swapped_pairs = List.filled_by(size, n => n ^ 1)
+  zigzag = List.filled_by(size / 2, n => if n % 2 == 0 { n / 2 } else { size - 1 - n / 2 })
+  ends: List<Int> = [size - 1, 0]
+  for order in [swapped_pairs, zigzag, ends] {
+    var numbers = Numbers.connect(List.filled_by(size, n => n), unit)
+    _ = numbers.rearrange(order, policy, unit)
+    expect numbers.items == order
+  }
 }

@@ -22,3 +22,31 @@ test "an edit whose time runs out at any of its three requests changes nothing" 
   expect tasks.within(time, () => words.move(1, 3, :make_new, make_slowly)) fails NoAnswer {}
   expect show(words) == five
 }
+
+fn look_up_slowly(item: Text) -> Text {
+  if tasks.sleep(1s) is not :woke { fail NoAnswer {} }
+  item
+}
+
+test "a test and a key can wait too" {
+  var words = parse(five)
+  _ = words.rearrange([4, 0, 3, 1, 2], :make_new, make_slowly)
+  _ = words.filter(item => look_up_slowly(item) != "d", :make_new, make_slowly)
+  discarded = words.sort_by(look_up_slowly, :make_new, make_slowly)
+  expect outcome(words, discarded) == "a (ab) b 2 c (ce) e / (ea)"
+}
+
+test "a filter or a sort whose time runs out at any item or request changes nothing" {
+  shuffled = "c 1 a 2 e 3 d 4 b"
+  var words = parse(shuffled)
+  time = 0.5s + 1s * each(0..6)
+  expect tasks.within(
+    time,
+    () => words.filter(item => look_up_slowly(item) != "a", :make_new, make_slowly),
+  ) fails NoAnswer {}
+  expect tasks.within(
+    time,
+    () => words.sort_by(look_up_slowly, :make_new, make_slowly),
+  ) fails NoAnswer {}
+  expect show(words) == shuffled
+}
