@@ -11,6 +11,38 @@ type Origin = kept(Int) | merged(Int, Int) | new
 // `origins` has an entry for each place, which is `:new` until a step fills it. `places` says where
 // each old joint goes, and is none while it's unused.
 type Plan { origins: List<Origin>, places: List<Int?> }
+  // The two lists agree, so no joint goes to two places.
+  claim every place, origin in @origins {
+    match origin {
+      :kept(at) => 0 <= at < @places.size and @places[at] == place
+      :merged(start, end) => 0 <= start < end <= @places.size
+        and every at in start..end { @places[at] == place }
+      :new => true
+    }
+  }
+  claim every at, entry in @places {
+    if entry is some(place) { 0 <= place < @origins.size and @origins[place].includes(at) }
+  }
+
+spec fn Origin.includes(self, at: Int) -> Bool {
+  match self {
+    :kept(only) => at == only
+    :merged(start, end) => start <= at < end
+    :new => false
+  }
+}
+
+spec fn is_valid_order(order: [Int], item_count: Int) -> Bool {
+  every i, at in order {
+    0 <= at < item_count and every j in 0..i { order[j] != at }
+  }
+}
+
+// Whether the plan has a place for each joint that the order needs.
+spec fn Plan.fits(self, order: [Int], item_count: Int) -> Bool {
+  item_count - 1 <= @places.size <= item_count
+    and @origins.size == max(order.size - Int(@places.size < item_count), 0)
+}
 
 fn plan_joints<Joint: Owned>(
   order: [Int],
@@ -18,6 +50,12 @@ fn plan_joints<Joint: Owned>(
   joint_count: Size,
   policy: Policy<Joint>,
 ) -> Plan {
+  require item_count - 1 <= joint_count <= item_count
+  proved require is_valid_order(order, item_count)
+
+  claim result.places.size == joint_count and result.fits(order, item_count)
+  claim policy is :merge(_) or every origin in result.origins { origin is not :merged(_, _) }
+
   place_count = if order.is_empty() { 0 } else { order.size - (item_count - joint_count) }
   var plan = Plan {
     origins: List.filled(place_count, :new),
@@ -43,19 +81,56 @@ fn sides(order: [Int], item_count: Size, place: Int) -> (Int, Int) {
 }
 
 fn Plan.keep_between_neighbors(edit self, order: [Int], item_count: Size) {
+  proved require is_valid_order(order, item_count), @fits(order, item_count)
+  proved require every origin in @origins { origin is :new }
+
+  claim @origins.size == old @origins.size and @places.size == old @places.size
+  claim every place, origin in @origins {
+    origin == spanning_origin(order, item_count, place, false)
+  }
+
   for place in 0..@origins.size {
+    invariant every i, origin in @origins {
+      if i < place {
+        origin == spanning_origin(order, item_count, i, false)
+      } else {
+        origin is :new
+      }
+    }
+
     (left, right) = sides(order, item_count, place)
     if (left - right).abs() == 1 { @keep(place, min(left, right)) }
   }
 }
 
 fn Plan.merge_across_removed(edit self, order: [Int], item_count: Size) {
+  proved require is_valid_order(order, item_count), @fits(order, item_count)
+  proved require every place, origin in @origins {
+    origin == spanning_origin(order, item_count, place, false)
+  }
+
+  claim @origins.size == old @origins.size and @places.size == old @places.size
+  claim every place, origin in @origins {
+    origin == spanning_origin(order, item_count, place, true)
+  }
+
   var stays = List.filled(item_count, false)
-  for at in order { stays[at] = true }
+  for i, at in order {
+    invariant every other in 0..item_count { stays[other] == order[..i].has(other) }
+
+    stays[at] = true
+  }
 
   for place in 0..@origins.size {
+    invariant every i, origin in @origins {
+      origin == spanning_origin(order, item_count, i, i < place)
+    }
+
     (left, right) = sides(order, item_count, place)
     (start, end) = (min(left, right), max(left, right))
+    prove if end - start > 1 {
+      is_gap(order, start, end) == not stays[start + 1..end].has(true)
+    }
 
     // The search stops at the first item that stays, so no removed item is passed more than twice.
     if end - start > 1 and not stays[start + 1..end].has(true) { @merge(place, start, end) }
@@ -63,6 +138,8 @@ fn Plan.merge_across_removed(edit self, order: [Int], item_count: Size) {
 }
 
 fn Plan.keep_from_side(edit self, order: [Int], item_count: Size, from_right: Bool) {
+  proved require is_valid_order(order, item_count), @fits(order, item_count)
+
   for place in 0..@origins.size {
     (left, right) = sides(order, item_count, place)
     at = if from_right { right - 1 } else { left }
@@ -83,11 +160,35 @@ fn Plan.use_spares(edit self) {
 }
 
 fn Plan.keep(edit self, place: Int, at: Int) {
+  proved require 0 <= place < @origins.size, @origins[place] is :new
+  proved require 0 <= at < @places.size, @places[at] is none
+
   @origins[place] = :kept(at)
   @places[at] = place
 }
 
 fn Plan.merge(edit self, place: Int, start: Int, end: Int) {
+  proved require 0 <= place < @origins.size, @origins[place] is :new
+  proved require 0 <= start < end <= @places.size, every at in start..end { @places[at] is none }
+
   @origins[place] = :merged(start, end)
   @places[start..end].fill(place)
+}
+
+// What the first two steps give a place: the joints that lay between its items, if any.
+spec fn spanning_origin(order: [Int], item_count: Size, place: Int, merges: Bool) -> Origin {
+  (left, right) = (order.get(place) else item_count, order.get(place + 1) else item_count)
+  (start, end) = (min(left, right), max(left, right))
+  if end - start == 1 {
+    :kept(start)
+  } else if merges and is_gap(order, start, end) {
+    :merged(start, end)
+  } else {
+    :new
+  }
+}
+
+// Whether all the items between two positions are removed.
+spec fn is_gap(order: [Int], start: Int, end: Int) -> Bool {
+  every at in order { at <= start or at >= end }
 }

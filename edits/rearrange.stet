@@ -25,8 +25,13 @@ pub fn Sequence.rearrange<Item: Owned, Joint: Owned, E>(
 }
 
 fn check_order(order: [Int], item_count: Size) fails BadPosition {
+  claim succeeds == is_valid_order(order, item_count)
+
   var is_listed = List.filled(item_count, false)
-  for at in order {
+  for done, at in order {
+    invariant is_valid_order(order[..done], item_count)
+    invariant every i in 0..item_count { is_listed[i] == order[..done].has(i) }
+
     if at < 0 or at >= item_count { fail :out_of_range(at) }
     if is_listed[at] { fail :repeated(at) }
     is_listed[at] = true
@@ -40,6 +45,8 @@ fn Sequence.reorder<Item: Owned, Joint: Owned, E>(
   policy: Policy<Joint>,
   make: fn(Item, read Item?) -> Joint fails E,
 ) -> (List<Item>, List<Joint>) fails E {
+  proved require is_valid_order(order, @items.size)
+
   plan = plan_joints(order, @items.size, @joints.size, policy)
   made = @request_planned(order, plan, make)
 
@@ -57,6 +64,13 @@ fn Sequence.request_planned<Item: Owned, Joint: Owned, E>(
   plan: Plan,
   make: fn(Item, read Item?) -> Joint fails E,
 ) -> List<Joint?> fails E {
+  proved require is_valid_order(order, @items.size), plan.fits(order, @items.size)
+
+  claim if succeeds {
+    result.size == plan.origins.size
+      and every place, origin in plan.origins { (origin is :new) == (result[place] is not none) }
+  }
+
   var made = List<Joint?>()
   for place, origin in plan.origins {
     if origin is :new {
@@ -72,8 +86,17 @@ fn Sequence.request_planned<Item: Owned, Joint: Owned, E>(
 
 // Returns the items that `order` lists, and the rest.
 fn gather_items<Item: Owned>(take items: List<Item>, order: [Int]) -> (List<Item>, List<Item>) {
+  proved require is_valid_order(order, items.size)
+
+  claim result.0.size == order.size
+
   var pool = into_pool(items), gathered = List<Item>()
-  for at in order { gathered.push(pool[at].take() else never) }
+  for done, at in order {
+    invariant every i, entry in pool { (entry is none) == order[..done].has(i) }
+
+    gathered.push(pool[at].take() else never)
+  }
+
   (gathered, leftovers(pool))
 }
 
@@ -84,8 +107,24 @@ fn gather_joints<Joint: Owned>(
   plan: Plan,
   policy: Policy<Joint>,
 ) -> (List<Joint>, List<Joint>) {
+  proved require joints.size == plan.places.size, made.size == plan.origins.size
+  proved require every place, origin in plan.origins {
+    (origin is :new) == (made[place] is not none)
+  }
+
+  proved require policy is :merge(_) or every origin in plan.origins { origin is not :merged(_, _) }
+
+  claim result.0.size == plan.origins.size
+
   var pool = into_pool(joints), gathered = List<Joint>()
   for place, origin in plan.origins {
+    invariant pool.size == plan.places.size
+    invariant every at, entry in pool {
+      (entry is none) == (plan.places[at] is some(used) and used < place)
+    }
+
+    invariant every i in place..made.size { identical(made[i], (old made)[i]) }
+
     joint = match origin {
       :kept(at) => pool[at].take() else never
       :merged(start, end) => {
@@ -107,6 +146,13 @@ fn take_merged<Joint: Owned>(
   end: Int,
   combine: fn(take Joint, take Joint) -> Joint,
 ) -> Joint {
+  proved require 0 <= start < end <= pool.size, every at in start..end { pool[at] is not none }
+
+  claim pool.size == old pool.size
+  claim every at, entry in pool {
+    if start <= at < end { entry is none } else { identical(entry, (old pool)[at]) }
+  }
+
   var joint = pool[start].take() else never
   for at in start + 1..end { joint = combine(joint, pool[at].take() else never) }
   joint
@@ -114,6 +160,9 @@ fn take_merged<Joint: Owned>(
 
 // A pool lets values that can't be copied be taken out in any order, without shifting the others.
 fn into_pool<T: Owned>(take values: List<T>) -> List<T?> {
+  claim result.size == old values.size
+  claim every at, entry in result { entry is some(value) and identical(value, (old values)[at]) }
+
   var pool = List<T?>()
   for value in take values { pool.push(some(value)) }
   pool
