@@ -55,6 +55,23 @@ fn plan_joints<Joint: Owned>(
 
   claim result.places.size == joint_count and result.fits(order, item_count)
   claim policy is :merge(_) or every origin in result.origins { origin is not :merged(_, _) }
+  claim every place, origin in result.origins {
+    first_choice = chosen_origin(order, item_count, joint_count, policy, place)
+    if first_choice is not :new or policy is :make_new { origin == first_choice }
+  }
+
+  // Any other place gets the first joint that's left by those steps and by the places before it.
+  claim every place, origin in result.origins {
+    if policy is not :make_new
+        and chosen_origin(order, item_count, joint_count, policy, place) is :new {
+      origin is not :merged(_, _) and every at, entry in result.places {
+        (origin is :kept(spare) and spare <= at)
+          or (entry is some(other)
+            and (other < place
+              or chosen_origin(order, item_count, joint_count, policy, other) is not :new))
+      }
+    }
+  }
 
   place_count = if order.is_empty() { 0 } else { order.size - (item_count - joint_count) }
   var plan = Plan {
@@ -66,6 +83,10 @@ fn plan_joints<Joint: Owned>(
   if policy is :merge(_) { plan.merge_across_removed(order, item_count) }
   if policy is not :make_new {
     plan.keep_from_side(order, item_count, from_right: policy is :keep_right)
+    prove every place, origin in plan.origins {
+      origin == chosen_origin(order, item_count, joint_count, policy, place)
+    }
+
     plan.use_spares()
   }
 
@@ -140,7 +161,21 @@ fn Plan.merge_across_removed(edit self, order: [Int], item_count: Size) {
 fn Plan.keep_from_side(edit self, order: [Int], item_count: Size, from_right: Bool) {
   proved require is_valid_order(order, item_count), @fits(order, item_count)
 
+  claim @origins.size == old @origins.size and @places.size == old @places.size
+  claim every place, origin in @origins {
+    origin == (old self).offered(place, side_joint(order, item_count, place, from_right))
+  }
+
   for place in 0..@origins.size {
+    invariant every i, origin in @origins {
+      origin
+        == if i < place {
+          (old self).offered(i, side_joint(order, item_count, i, from_right))
+        } else {
+          (old @origins)[i]
+        }
+    }
+
     (left, right) = sides(order, item_count, place)
     at = if from_right { right - 1 } else { left }
     if @origins[place] is :new and 0 <= at < @places.size and @places[at] is none {
@@ -150,10 +185,23 @@ fn Plan.keep_from_side(edit self, order: [Int], item_count: Size, from_right: Bo
 }
 
 fn Plan.use_spares(edit self) {
+  claim @origins.size == old @origins.size and @places.size == old @places.size
+  claim every place in 0..@origins.size { @has_first_spare(old self, place) }
+
   var spare = 0
   for place in 0..@origins.size {
+    invariant 0 <= spare <= @places.size
+    invariant every i in 0..place { @has_first_spare(old self, i) }
+    invariant every i in place..@origins.size { @origins[i] == (old @origins)[i] }
+    invariant @is_used_up(old self, spare, place)
+
     if @origins[place] is not :new { continue }
-    while spare < @places.size and @places[spare] is not none { spare += 1 }
+    while spare < @places.size and @places[spare] is not none {
+      invariant @is_used_up(old self, spare, place)
+
+      spare += 1
+    }
+
     if spare == @places.size { return }
     @keep(place, spare)
   }
@@ -191,4 +239,63 @@ spec fn spanning_origin(order: [Int], item_count: Size, place: Int, merges: Bool
 // Whether all the items between two positions are removed.
 spec fn is_gap(order: [Int], start: Int, end: Int) -> Bool {
   every at in order { at <= start or at >= end }
+}
+
+// What the first three steps give a place.
+spec fn chosen_origin<Joint: Owned>(
+  order: [Int],
+  item_count: Size,
+  joint_count: Size,
+  policy: Policy<Joint>,
+  place: Int,
+) -> Origin {
+  merges = policy is :merge(_)
+  spanning = spanning_origin(order, item_count, place, merges)
+  at = side_joint(order, item_count, place, policy is :keep_right)
+  is_unused = 0 <= at < joint_count and every other in 0..order.size - (item_count - joint_count) {
+    not spanning_origin(order, item_count, other, merges).includes(at)
+  }
+
+  if spanning is :new and policy is not :make_new and is_unused { :kept(at) } else { spanning }
+}
+
+// The joint that preceded a place's right item, or followed its left one.
+spec fn side_joint(order: [Int], item_count: Size, place: Int, from_right: Bool) -> Int {
+  if from_right {
+    (order.get(place + 1) else item_count) - 1
+  } else {
+    order.get(place) else item_count
+  }
+}
+
+// A place's origin once it's been offered the joint at `at`.
+spec fn Plan.offered(self, place: Int, at: Int) -> Origin {
+  require 0 <= place < @origins.size
+
+  if @origins[place] is :new and 0 <= at < @places.size and @places[at] is none {
+    :kept(at)
+  } else {
+    @origins[place]
+  }
+}
+
+// Whether a place has what it had in `before`, or else the first joint that was left for it, if
+// any.
+spec fn Plan.has_first_spare(self, before: Plan, place: Int) -> Bool {
+  require 0 <= place < @origins.size, @origins.size == before.origins.size
+
+  if before.origins[place] is not :new { return @origins[place] == before.origins[place] }
+  match @origins[place] {
+    :kept(spare) => @is_used_up(before, spare, place)
+    :merged(_, _) => false
+    :new => @is_used_up(before, @places.size, place)
+  }
+}
+
+// Whether each joint up to `end` goes to the left of `place`, or to one that `before` had filled.
+spec fn Plan.is_used_up(self, before: Plan, end: Int, place: Int) -> Bool {
+  every at, entry in @places {
+    at >= end
+      or (entry is some(other) and (other < place or before.origins.get(other) is not some(:new)))
+  }
 }
