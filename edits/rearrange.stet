@@ -20,12 +20,29 @@ pub fn Sequence.rearrange<Item: Owned, Joint: Owned, E>(
   policy: Policy<Joint>,
   make: fn(Item, read Item?) -> Joint fails E,
 ) -> (List<Item>, List<Joint>) fails BadPosition | E {
+  spec is_valid = is_valid_order(order, old @items.size)
+
+  claim fails == (not is_valid or request failed)
+  claim if fails { identical(self, old self) }
+  claim if not is_valid { fails BadPosition and request never called }
+  claim if fails BadPosition(problem) { problem.is_first_in(order, old @items.size) }
+  claim if succeeds { is_gathered(old @items, order, @items, result.0) }
+  claim if succeeds {
+    @follows(
+      plan_joints(order, old @items.size, old @joints.size, policy),
+      old @joints,
+      policy,
+      result.1,
+    )
+  }
+
   check_order(order, @items.size)
   @reorder(order, policy, make)
 }
 
 fn check_order(order: [Int], item_count: Size) fails BadPosition {
   claim succeeds == is_valid_order(order, item_count)
+  claim if fails BadPosition(problem) { problem.is_first_in(order, item_count) }
 
   var is_listed = List.filled(item_count, false)
   for done, at in order {
@@ -46,6 +63,19 @@ fn Sequence.reorder<Item: Owned, Joint: Owned, E>(
   make: fn(Item, read Item?) -> Joint fails E,
 ) -> (List<Item>, List<Joint>) fails E {
   proved require is_valid_order(order, @items.size)
+
+  claim fails == (request failed)
+  claim if fails { identical(self, old self) }
+  claim @has_trailing() == ((old self).has_trailing() and @items.size > 0)
+  claim if succeeds { is_gathered(old @items, order, @items, result.0) }
+  claim if succeeds {
+    @follows(
+      plan_joints(order, old @items.size, old @joints.size, policy),
+      old @joints,
+      policy,
+      result.1,
+    )
+  }
 
   plan = plan_joints(order, @items.size, @joints.size, policy)
   made = @request_planned(order, plan, make)
@@ -71,11 +101,21 @@ fn Sequence.request_planned<Item: Owned, Joint: Owned, E>(
       and every place, origin in plan.origins { (origin is :new) == (result[place] is not none) }
   }
 
+  claim fails == (request failed)
+  claim if succeeds {
+    request.calls.size == plan.origins.count(origin => origin is :new)
+  }
+
+  claim if succeeds { @was_asked_for(result, order) }
+
   var made = List<Joint?>()
   for place, origin in plan.origins {
+    invariant request.calls.size == plan.origins[..place].count(each => each is :new)
+    invariant @was_asked_for(made, order)
+
     if origin is :new {
-      (left, right) = sides(order, @items.size, place)
-      made.push(some(request(@items[left], @items.get(right), make)))
+      (left, right) = @items_beside(order, place)
+      made.push(some(request(left, right, make)))
     } else {
       made.push(none)
     }
@@ -84,96 +124,54 @@ fn Sequence.request_planned<Item: Owned, Joint: Owned, E>(
   made
 }
 
-// Returns the items that `order` lists, and the rest.
-fn gather_items<Item: Owned>(take items: List<Item>, order: [Int]) -> (List<Item>, List<Item>) {
-  proved require is_valid_order(order, items.size)
+// The items that will be on each side of a place. This is a function of its own because no claim
+// can prove a guard in one that takes `make`.
+fn Sequence.items_beside(self, order: [Int], place: Int) -> (read Item, read Item?) {
+  proved require is_valid_order(order, @items.size), 0 <= place < order.size
 
-  claim result.0.size == order.size
-
-  var pool = into_pool(items), gathered = List<Item>()
-  for done, at in order {
-    invariant every i, entry in pool { (entry is none) == order[..done].has(i) }
-
-    gathered.push(pool[at].take() else never)
-  }
-
-  (gathered, leftovers(pool))
+  (left, right) = sides(order, @items.size, place)
+  (@items[left], @items.get(right))
 }
 
-// Returns a joint for each of the plan's places, and the old joints that it doesn't use.
-fn gather_joints<Joint: Owned>(
-  take joints: List<Joint>,
-  take made: List<Joint?>,
+spec fn BadPosition.is_first_in(self, order: [Int], item_count: Int) -> Bool {
+  any i, at in order {
+    is_valid_order(order[..i], item_count) and match self {
+      :out_of_range(given) => given == at and not 0 <= at < item_count
+      :repeated(given) => given == at and order[..i].has(at)
+    }
+  }
+}
+
+// Whether this edit kept, merged, asked for and discarded just the joints that the plan says.
+spec fn Sequence.follows(
+  self,
   plan: Plan,
+  before: [Joint],
   policy: Policy<Joint>,
-) -> (List<Joint>, List<Joint>) {
-  proved require joints.size == plan.places.size, made.size == plan.origins.size
-  proved require every place, origin in plan.origins {
-    (origin is :new) == (made[place] is not none)
-  }
-
-  proved require policy is :merge(_) or every origin in plan.origins { origin is not :merged(_, _) }
-
-  claim result.0.size == plan.origins.size
-
-  var pool = into_pool(joints), gathered = List<Joint>()
-  for place, origin in plan.origins {
-    invariant pool.size == plan.places.size
-    invariant every at, entry in pool {
-      (entry is none) == (plan.places[at] is some(used) and used < place)
-    }
-
-    invariant every i in place..made.size { identical(made[i], (old made)[i]) }
-
-    joint = match origin {
-      :kept(at) => pool[at].take() else never
-      :merged(start, end) => {
-        :merge(combine) = policy else never
-        take_merged(edit pool, start, end, combine)
+  discarded: [Joint],
+) -> Bool {
+  @joints.size == plan.origins.size
+    and every place, origin in plan.origins {
+      if origin is :new {
+        @is_newly_made(place)
+      } else {
+        origin.gives(@joints[place], before, policy)
       }
-      :new => made[place].take() else never
     }
-
-    gathered.push(joint)
-  }
-
-  (gathered, leftovers(pool))
+    and request.calls.size == plan.origins.count(origin => origin is :new)
+    and identical(discarded, picked(before, at => plan.places.get(at) is some(none)))
 }
 
-fn take_merged<Joint: Owned>(
-  edit pool: List<Joint?>,
-  start: Int,
-  end: Int,
-  combine: fn(take Joint, take Joint) -> Joint,
-) -> Joint {
-  proved require 0 <= start < end <= pool.size, every at in start..end { pool[at] is not none }
-
-  claim pool.size == old pool.size
-  claim every at, entry in pool {
-    if start <= at < end { entry is none } else { identical(entry, (old pool)[at]) }
+// Whether each joint in `made` was asked for with the items that will be on each side of its place.
+spec fn Sequence.was_asked_for(self, made: [Joint?], order: [Int]) -> Bool {
+  every place, entry in made {
+    if entry is some(wanted) {
+      place < order.size and any request<Item, Joint>(left, right) returned joint {
+        identical(joint, wanted)
+          and 0 <= order[place] < @items.size
+          and identical(left, @items[order[place]])
+          and identical(right, @items.get(order.get(place + 1) else @items.size))
+      }
+    }
   }
-
-  var joint = pool[start].take() else never
-  for at in start + 1..end { joint = combine(joint, pool[at].take() else never) }
-  joint
-}
-
-// A pool lets values that can't be copied be taken out in any order, without shifting the others.
-fn into_pool<T: Owned>(take values: List<T>) -> List<T?> {
-  claim result.size == old values.size
-  claim every at, entry in result { entry is some(value) and identical(value, (old values)[at]) }
-
-  var pool = List<T?>()
-  for value in take values { pool.push(some(value)) }
-  pool
-}
-
-// These get a list of their own, so that a few of them don't hold on to the whole pool's memory.
-fn leftovers<T: Owned>(take pool: List<T?>) -> List<T> {
-  var values = List<T>()
-  for entry in take pool {
-    if take entry is some(value) { values.push(value) }
-  }
-
-  values
 }

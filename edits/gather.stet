@@ -1,0 +1,181 @@
+// Moves items and joints to their new places, once nothing can fail.
+
+part of jointed
+
+// Returns the items that `order` lists, and the rest.
+fn gather_items<Item: Owned>(take items: List<Item>, order: [Int]) -> (List<Item>, List<Item>) {
+  proved require is_valid_order(order, items.size)
+
+  claim is_gathered(old items, order, result.0, result.1)
+
+  var pool = into_pool(items), gathered = List<Item>()
+  for done, at in order {
+    invariant every i, entry in pool { (entry is none) == order[..done].has(i) }
+    invariant is_pool_of(pool, old items)
+    invariant every i, item in gathered { identical(item, (old items)[order[i]]) }
+
+    gathered.push(pool[at].take() else never)
+  }
+
+  (gathered, leftovers(pool))
+}
+
+// Returns a joint for each of the plan's places, and the old joints that it doesn't use.
+fn gather_joints<Joint: Owned>(
+  take joints: List<Joint>,
+  take made: List<Joint?>,
+  plan: Plan,
+  policy: Policy<Joint>,
+) -> (List<Joint>, List<Joint>) {
+  proved require joints.size == plan.places.size, made.size == plan.origins.size
+  proved require every place, origin in plan.origins {
+    (origin is :new) == (made[place] is not none)
+  }
+
+  proved require policy is :merge(_) or every origin in plan.origins { origin is not :merged(_, _) }
+
+  claim result.0.size == plan.origins.size
+  claim every place, origin in plan.origins {
+    if origin is :new {
+      (old made)[place] is some(joint) and identical(result.0[place], joint)
+    } else {
+      origin.gives(result.0[place], old joints, policy)
+    }
+  }
+
+  claim identical(result.1, picked(old joints, at => plan.places.get(at) is some(none)))
+
+  var pool = into_pool(joints), gathered = List<Joint>()
+  for place, origin in plan.origins {
+    invariant is_pool_of(pool, old joints)
+    invariant every i, joint in gathered {
+      if plan.origins[i] is :new {
+        (old made)[i] is some(wanted) and identical(joint, wanted)
+      } else {
+        plan.origins[i].gives(joint, old joints, policy)
+      }
+    }
+
+    invariant every at, entry in pool {
+      (entry is none) == (plan.places[at] is some(used) and used < place)
+    }
+
+    invariant every i in place..made.size { identical(made[i], (old made)[i]) }
+
+    joint = match origin {
+      :kept(at) => pool[at].take() else never
+      :merged(start, end) => take_merged(edit pool, start, end, policy, proof_only(old joints))
+      :new => made[place].take() else never
+    }
+
+    gathered.push(joint)
+  }
+
+  (gathered, leftovers(pool))
+}
+
+fn take_merged<Joint: Owned>(
+  edit pool: List<Joint?>,
+  start: Int,
+  end: Int,
+  policy: Policy<Joint>,
+  joints: ProofOnly<List<Joint>>,
+) -> Joint {
+  proved require is_pool_of(pool, joints), policy is :merge(_)
+  proved require 0 <= start < end <= pool.size, every at in start..end { pool[at] is not none }
+
+  claim identical(result, merged_joint(joints, start, end, policy))
+  claim pool.size == old pool.size
+  claim every at, entry in pool {
+    if start <= at < end { entry is none } else { identical(entry, (old pool)[at]) }
+  }
+
+  :merge(combine) = policy else never
+  var joint = pool[start].take() else never
+  for at in start + 1..end { joint = combine(joint, pool[at].take() else never) }
+  joint
+}
+
+// A pool lets values that can't be copied be taken out in any order, without shifting the others.
+fn into_pool<T: Owned>(take values: List<T>) -> List<T?> {
+  claim result.size == old values.size
+  claim every at, entry in result { entry is some(value) and identical(value, (old values)[at]) }
+
+  var pool = List<T?>()
+  for value in take values { pool.push(some(value)) }
+  pool
+}
+
+// These get a list of their own, so that a few of them don't hold on to the whole pool's memory.
+fn leftovers<T: Owned>(take pool: List<T?>) -> List<T> {
+  claim identical(result, present(old pool))
+
+  var values = List<T>()
+  for entry in take pool {
+    if take entry is some(value) { values.push(value) }
+  }
+
+  values
+}
+
+// Whether `after` has the items that `order` lists, and `removed` has the rest in their old order.
+spec fn is_gathered<Item: Owned>(
+  before: [Item],
+  order: [Int],
+  after: [Item],
+  removed: [Item],
+) -> Bool {
+  after.size == order.size
+    and every i, at in order { 0 <= at < before.size and identical(after[i], before[at]) }
+    and identical(removed, picked(before, at => not order.has(at)))
+}
+
+spec fn Origin.gives<Joint: Owned>(
+  self,
+  joint: Joint,
+  before: [Joint],
+  policy: Policy<Joint>,
+) -> Bool {
+  match self {
+    :kept(at) => 0 <= at < before.size and identical(joint, before[at])
+    :merged(start, end) => 0 <= start < end <= before.size
+      and policy is :merge(_)
+      and identical(joint, merged_joint(before, start, end, policy))
+    :new => false
+  }
+}
+
+spec fn merged_joint<Joint: Owned>(
+  joints: [Joint],
+  start: Int,
+  end: Int,
+  policy: Policy<Joint>,
+) -> Joint {
+  require 0 <= start < end <= joints.size, policy is :merge(_)
+  decreases end - start
+
+  :merge(combine) = policy else never
+  if end - start == 1 {
+    joints[start]
+  } else {
+    combine(merged_joint(joints, start, end - 1, policy), joints[end - 1])
+  }
+}
+
+// The values whose positions pass the test, in order.
+spec fn picked<T: Owned>(values: [T], is_picked: fn(Int) -> Bool) -> [T] {
+  if values.is_empty() { return [] }
+  last = values.size - 1
+  picked(values[..last], is_picked) + if is_picked(last) { [values[last]] } else { [] }
+}
+
+spec fn present<T: Owned>(pool: [T?]) -> [T] {
+  pool.flat_map(entry => if entry is some(value) { [value] } else { [] })
+}
+
+// Whether what's left in the pool is where it was in `values`.
+spec fn is_pool_of<T: Owned>(pool: [T?], values: [T]) -> Bool {
+  pool.size == values.size and every at, entry in pool {
+    if entry is some(value) { identical(value, values[at]) }
+  }
+}
