@@ -5,9 +5,9 @@
 // to positions: a joint that's lost or reported twice, neighbors whose joint changes, or a panic.
 // The ranges are written out again here, so that an edit can't narrow its own unnoticed.
 
-part proofs/short_forms, proofs/access
+part proofs/short_forms, proofs/access, proofs/orders
 
-import ./jointed { Policy, Sequence }
+import ./jointed { BadPosition, Policy, Sequence }
 
 pub type Numbers = Sequence<Int, Int>
 

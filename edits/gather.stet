@@ -7,14 +7,16 @@ fn gather_items<Item: Owned>(take items: List<Item>, order: [Int]) -> (List<Item
   proved require is_valid_order(order, items.size)
 
   claim is_gathered(old items, order, result.0, result.1)
+  claim is_permutation(result.0 + result.1, old items)
 
   var pool = into_pool(items), gathered = List<Item>()
   for done, at in order {
     invariant every i, entry in pool { (entry is none) == order[..done].has(i) }
     invariant is_pool_of(pool, old items)
+    invariant is_permutation(gathered + present(pool), old items)
     invariant every i, item in gathered { identical(item, (old items)[order[i]]) }
 
-    gathered.push(pool[at].take() else never)
+    gathered.push(take_from(edit pool, at))
   }
 
   (gathered, leftovers(pool))
@@ -44,10 +46,13 @@ fn gather_joints<Joint: Owned>(
   }
 
   claim identical(result.1, picked(old joints, at => plan.places.get(at) is some(none)))
+  claim policy is :merge(_) or is_permutation(result.0 + result.1, old joints + present(old made))
 
   var pool = into_pool(joints), gathered = List<Joint>()
   for place, origin in plan.origins {
     invariant is_pool_of(pool, old joints)
+    invariant policy is :merge(_)
+      or is_permutation(gathered + present(pool) + present(made), old joints + present(old made))
     invariant every i, joint in gathered {
       if plan.origins[i] is :new {
         (old made)[i] is some(wanted) and identical(joint, wanted)
@@ -63,9 +68,9 @@ fn gather_joints<Joint: Owned>(
     invariant every i in place..made.size { identical(made[i], (old made)[i]) }
 
     joint = match origin {
-      :kept(at) => pool[at].take() else never
+      :kept(at) => take_from(edit pool, at)
       :merged(start, end) => take_merged(edit pool, start, end, policy, proof_only(old joints))
-      :new => made[place].take() else never
+      :new => take_from(edit made, place)
     }
 
     gathered.push(joint)
@@ -91,19 +96,35 @@ fn take_merged<Joint: Owned>(
   }
 
   :merge(combine) = policy else never
-  var joint = pool[start].take() else never
-  for at in start + 1..end { joint = combine(joint, pool[at].take() else never) }
+  var joint = take_from(edit pool, start)
+  for at in start + 1..end { joint = combine(joint, take_from(edit pool, at)) }
   joint
 }
 
 // A pool lets values that can't be copied be taken out in any order, without shifting the others.
 fn into_pool<T: Owned>(take values: List<T>) -> List<T?> {
-  claim result.size == old values.size
+  claim result.size == old values.size and identical(present(result), old values)
   claim every at, entry in result { entry is some(value) and identical(value, (old values)[at]) }
 
   var pool = List<T?>()
   for value in take values { pool.push(some(value)) }
   pool
+}
+
+fn take_from<T: Owned>(edit pool: List<T?>, at: Int) -> T {
+  proved require 0 <= at < pool.size, pool[at] is not none
+
+  claim identical(pool, (old pool).with_item_at(at, none))
+  claim (old pool)[at] is some(value) and identical(result, value)
+  claim is_permutation(present(pool) + [result], present(old pool))
+
+  prove identical(
+    present(pool),
+    present(pool[..at]) + present([pool[at]]) + present(pool[at + 1..]),
+  )
+  value = pool[at].take() else never
+  prove identical(present(pool), present((old pool)[..at]) + present((old pool)[at + 1..]))
+  value
 }
 
 // These get a list of their own, so that a few of them don't hold on to the whole pool's memory.

@@ -24,6 +24,7 @@ pub fn Sequence.rearrange<Item: Owned, Joint: Owned, E>(
 
   claim fails == (not is_valid or request failed)
   claim if fails { identical(self, old self) }
+  claim @has_trailing() == ((old self).has_trailing() and @items.size > 0)
   claim if not is_valid { fails BadPosition and request never called }
   claim if fails BadPosition(problem) { problem.is_first_in(order, old @items.size) }
   claim if succeeds { is_gathered(old @items, order, @items, result.0) }
@@ -35,6 +36,8 @@ pub fn Sequence.rearrange<Item: Owned, Joint: Owned, E>(
       result.1,
     )
   }
+
+  claim if succeeds { @uses_every_request() }
 
   check_order(order, @items.size)
   @reorder(order, policy, make)
@@ -77,6 +80,15 @@ fn Sequence.reorder<Item: Owned, Joint: Owned, E>(
     )
   }
 
+  claim if succeeds { @uses_every_request() }
+  claim if succeeds and policy is not :merge(_) {
+    @joints.size + result.1.size == old @joints.size + request.calls.size
+      and every joint in old @joints + @joints + result.1 {
+        (@joints + result.1).count_of(joint) == (old @joints).count_of(joint)
+          or any request<Item, Joint> returned made { identical(made, joint) }
+      }
+  }
+
   plan = plan_joints(order, @items.size, @joints.size, policy)
   made = @request_planned(order, plan, make)
 
@@ -107,15 +119,20 @@ fn Sequence.request_planned<Item: Owned, Joint: Owned, E>(
   }
 
   claim if succeeds { @was_asked_for(result, order) }
+  claim if succeeds { present(result).size == request.calls.size }
 
   var made = List<Joint?>()
   for place, origin in plan.origins {
     invariant request.calls.size == plan.origins[..place].count(each => each is :new)
-    invariant @was_asked_for(made, order)
+    invariant made.size == place and @was_asked_for(made, order)
+    invariant present(made).size == request.calls.size
 
     if origin is :new {
       (left, right) = @items_beside(order, place)
       made.push(some(request(left, right, make)))
+      prove any request<Item, Joint>(from, to) returned joint {
+        @will_link(made, order, place, from, joint, to)
+      }
     } else {
       made.push(none)
     }
@@ -162,16 +179,31 @@ spec fn Sequence.follows(
     and identical(discarded, picked(before, at => plan.places.get(at) is some(none)))
 }
 
-// Whether each joint in `made` was asked for with the items that will be on each side of its place.
+// Whether the joints in `made` are just those that were asked for, each with its place's items.
 spec fn Sequence.was_asked_for(self, made: [Joint?], order: [Int]) -> Bool {
   every place, entry in made {
-    if entry is some(wanted) {
-      place < order.size and any request<Item, Joint>(left, right) returned joint {
-        identical(joint, wanted)
-          and 0 <= order[place] < @items.size
-          and identical(left, @items[order[place]])
-          and identical(right, @items.get(order.get(place + 1) else @items.size))
-      }
+    entry is none or any request<Item, Joint>(left, right) returned joint {
+      @will_link(made, order, place, left, joint, right)
     }
   }
+    and every request<Item, Joint>(left, right) returned joint {
+      any place in 0..made.size { @will_link(made, order, place, left, joint, right) }
+    }
+}
+
+spec fn Sequence.will_link(
+  self,
+  made: [Joint?],
+  order: [Int],
+  place: Int,
+  left: Item,
+  joint: Joint,
+  right: read Item?,
+) -> Bool {
+  0 <= place < made.size <= order.size
+    and made[place] is some(entry)
+    and identical(entry, joint)
+    and 0 <= order[place] < @items.size
+    and identical(left, @items[order[place]])
+    and identical(right, @items.get(order.get(place + 1) else @items.size))
 }
