@@ -8,10 +8,27 @@ pub fn Sequence.filter<Item: Owned, Joint: Owned, E>(
   policy: Policy<Joint>,
   make: fn(Item, read Item?) -> Joint fails E,
 ) -> (List<Item>, List<Joint>) fails E {
-  var order = List<Int>()
-  for at, item in @items {
-    if keeps(item) { order.push(at) }
+  claim if fails { identical(self, old self) }
+  claim if succeeds {
+    last passing_positions returned order
+      and @is_rearranged(old self, order, policy, result.0, result.1)
   }
 
+  order = passing_positions(@items.map(keeps))
   @reorder(order, policy, make)
+}
+
+fn passing_positions(answers: [Bool]) -> List<Int> {
+  claim is_valid_order(result, answers.size) and result.is_sorted()
+  claim every at, passes in answers { result.has(at) == passes }
+
+  var order = List<Int>()
+  for at, passes in answers {
+    invariant is_valid_order(order, at) and order.is_sorted()
+    invariant every i in 0..at { order.has(i) == answers[i] }
+
+    if passes { order.push(at) }
+  }
+
+  order
 }

@@ -24,20 +24,9 @@ pub fn Sequence.rearrange<Item: Owned, Joint: Owned, E>(
 
   claim fails == (not is_valid or request failed)
   claim if fails { identical(self, old self) }
-  claim @has_trailing() == ((old self).has_trailing() and @items.size > 0)
   claim if not is_valid { fails BadPosition and request never called }
   claim if fails BadPosition(problem) { problem.is_first_in(order, old @items.size) }
-  claim if succeeds { is_gathered(old @items, order, @items, result.0) }
-  claim if succeeds {
-    @follows(
-      plan_joints(order, old @items.size, old @joints.size, policy),
-      old @joints,
-      policy,
-      result.1,
-    )
-  }
-
-  claim if succeeds { @uses_every_request() }
+  claim if succeeds { @is_rearranged(old self, order, policy, result.0, result.1) }
 
   check_order(order, @items.size)
   @reorder(order, policy, make)
@@ -69,18 +58,7 @@ fn Sequence.reorder<Item: Owned, Joint: Owned, E>(
 
   claim fails == (request failed)
   claim if fails { identical(self, old self) }
-  claim @has_trailing() == ((old self).has_trailing() and @items.size > 0)
-  claim if succeeds { is_gathered(old @items, order, @items, result.0) }
-  claim if succeeds {
-    @follows(
-      plan_joints(order, old @items.size, old @joints.size, policy),
-      old @joints,
-      policy,
-      result.1,
-    )
-  }
-
-  claim if succeeds { @uses_every_request() }
+  claim if succeeds { @is_rearranged(old self, order, policy, result.0, result.1) }
   claim if succeeds and policy is not :merge(_) {
     @joints.size + result.1.size == old @joints.size + request.calls.size
       and every joint in old @joints + @joints + result.1 {
@@ -157,6 +135,27 @@ spec fn BadPosition.is_first_in(self, order: [Int], item_count: Int) -> Bool {
       :repeated(given) => given == at and order[..i].has(at)
     }
   }
+}
+
+// All that `rearrange` does when it succeeds. A filter and a sort claim the same, of their orders.
+spec fn Sequence.is_rearranged(
+  self,
+  before: Sequence<Item, Joint>,
+  order: [Int],
+  policy: Policy<Joint>,
+  removed: [Item],
+  discarded: [Joint],
+) -> Bool {
+  is_valid_order(order, before.items.size)
+    and is_gathered(before.items, order, @items, removed)
+    and @has_trailing() == (before.has_trailing() and @items.size > 0)
+    and @follows(
+      plan_joints(order, before.items.size, before.joints.size, policy),
+      before.joints,
+      policy,
+      discarded,
+    )
+    and @uses_every_request()
 }
 
 // Whether this edit kept, merged, asked for and discarded just the joints that the plan says.

@@ -1,4 +1,4 @@
-// Rules out the same harm for `rearrange` as for the other edits.
+// Rules out the same harm for `rearrange`, `filter` and `sort_by` as for the other edits.
 
 part of proved
 
@@ -32,4 +32,90 @@ pub fn rearrange(
   claim if are_distinct(old numbers.items) { neighbors_kept_joints(old numbers, numbers) }
 
   numbers.rearrange(order, policy, (left, right) => maker.next(left, right))
+}
+
+// Here and in `sort_by`, a second Maker stands for any test or key at all.
+pub fn filter(
+  edit numbers: Numbers,
+  edit judge: Maker,
+  policy: Policy<Int>,
+  edit maker: Maker,
+) -> (List<Int>, List<Int>) {
+  require judge.asked.is_empty(), judge.made.is_empty()
+
+  claim never panics
+  claim fails == (Maker.next failed)
+  claim before Maker.next { Maker.next never failed }
+  claim if succeeds { has_judged(judge, old numbers.items) } else { numbers == old numbers }
+  claim if succeeds {
+    Maker.next.calls.size == old numbers.items.size + jointed.request.calls.size
+  }
+
+  claim if succeeds { is_permutation(numbers.items + result.0, old numbers.items) }
+
+  numbers.filter(
+    item => judge.next(item, none) > 0,
+    policy,
+    (left, right) => maker.next(left, right),
+  )
+}
+
+pub fn sort_by(
+  edit numbers: Numbers,
+  edit judge: Maker,
+  policy: Policy<Int>,
+  edit maker: Maker,
+) -> List<Int> {
+  require judge.asked.is_empty(), judge.made.is_empty()
+
+  claim never panics
+  claim fails == (Maker.next failed)
+  claim before Maker.next { Maker.next never failed }
+  claim if succeeds { has_judged(judge, old numbers.items) } else { numbers == old numbers }
+  claim if succeeds {
+    Maker.next.calls.size == old numbers.items.size + jointed.request.calls.size
+  }
+
+  claim is_permutation(numbers.items, old numbers.items)
+
+  numbers.sort_by(item => judge.next(item, none), policy, (left, right) => maker.next(left, right))
+}
+
+// Whether it was asked once about each item, in order.
+spec fn has_judged(judge: Maker, items: [Int]) -> Bool {
+  judge.made.size == items.size
+    and judge.asked.size == items.size
+    and every at, item in items { judge.asked[at].0 == item }
+}
+
+// A filter goes by its test's answers. The set stands for any test that depends only on the item.
+pub fn filter_by_set(
+  edit numbers: Numbers,
+  kept: Set<Int>,
+  policy: Policy<Int>,
+  edit maker: Maker,
+) {
+  claim before jointed.passing_positions(answers) {
+    answers == (old numbers.items).map(item => kept.has(item))
+  }
+
+  _ = numbers.filter(item => kept.has(item), policy, (left, right) => maker.next(left, right))
+}
+
+// A sort goes by its keys. The map stands for any Int key that depends only on the item.
+pub fn sort_by_map(
+  edit numbers: Numbers,
+  ranks: Map<Int, Int>,
+  policy: Policy<Int>,
+  edit maker: Maker,
+) {
+  claim before jointed.sorted_positions<Int>(keys) {
+    keys == (old numbers.items).map(item => ranks.get(item) else 0)
+  }
+
+  _ = numbers.sort_by(
+    item => ranks.get(item) else 0,
+    policy,
+    (left, right) => maker.next(left, right),
+  )
 }
