@@ -6,6 +6,7 @@ part of jointed
 fn gather_items<Item: Owned>(take items: List<Item>, order: [Int]) -> (List<Item>, List<Item>) {
   proved require is_valid_order(order, items.size)
 
+  claim result.0.size == order.size
   claim is_gathered(old items, order, result.0, result.1)
   claim is_permutation(result.0 + result.1, old items)
 
@@ -19,6 +20,7 @@ fn gather_items<Item: Owned>(take items: List<Item>, order: [Int]) -> (List<Item
     gathered.push(take_from(edit pool, at))
   }
 
+  proof what_is_present(pool, old items, at => not order.has(at))
   (gathered, leftovers(pool))
 }
 
@@ -76,6 +78,7 @@ fn gather_joints<Joint: Owned>(
     gathered.push(joint)
   }
 
+  proof what_is_present(pool, old joints, at => plan.places.get(at) is some(none))
   (gathered, leftovers(pool))
 }
 
@@ -198,5 +201,15 @@ spec fn present<T: Owned>(pool: [T?]) -> [T] {
 spec fn is_pool_of<T: Owned>(pool: [T?], values: [T]) -> Bool {
   pool.size == values.size and every at, entry in pool {
     if entry is some(value) { identical(value, values[at]) }
+  }
+}
+
+proof fn what_is_present<T: Owned>(pool: [T?], values: [T], is_left: fn(Int) -> Bool) {
+  require is_pool_of(pool, values), every at, entry in pool { (entry is not none) == is_left(at) }
+
+  claim identical(present(pool), picked(values, is_left))
+
+  if not pool.is_empty() {
+    what_is_present(pool[..pool.size - 1], values[..pool.size - 1], is_left)
   }
 }
