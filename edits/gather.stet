@@ -31,12 +31,7 @@ fn gather_joints<Joint: Owned>(
   plan: Plan,
   policy: Policy<Joint>,
 ) -> (List<Joint>, List<Joint>) {
-  proved require joints.size == plan.places.size, made.size == plan.origins.size
-  proved require every place, origin in plan.origins {
-    (origin is :new) == (made[place] is not none)
-  }
-
-  proved require policy is :merge(_) or every origin in plan.origins { origin is not :merged(_, _) }
+  proved require plan.is_ready(joints, made, policy)
 
   claim result.0.size == plan.origins.size
   claim every place, origin in plan.origins {
@@ -152,6 +147,19 @@ spec fn is_gathered<Item: Owned>(
   after.size == order.size
     and every i, at in order { 0 <= at < before.size and identical(after[i], before[at]) }
     and identical(removed, picked(before, at => not order.has(at)))
+}
+
+// Whether these are all that it takes to carry the plan out.
+spec fn Plan.is_ready<Joint: Owned>(
+  self,
+  joints: [Joint],
+  made: [Joint?],
+  policy: Policy<Joint>,
+) -> Bool {
+  joints.size == @places.size
+    and made.size == @origins.size
+    and every place, origin in @origins { (origin is :new) == (made[place] is not none) }
+    and (policy is :merge(_) or every origin in @origins { origin is not :merged(_, _) })
 }
 
 spec fn Origin.gives<Joint: Owned>(

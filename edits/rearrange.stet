@@ -69,6 +69,26 @@ fn Sequence.reorder<Item: Owned, Joint: Owned, E>(
 
   plan = plan_joints(order, @items.size, @joints.size, policy)
   made = @request_planned(order, plan, make)
+  prove every joint in present(made) {
+    any request<Item, Joint> returned answer { identical(answer, joint) }
+  }
+
+  @carry_out(order, plan, made, policy)
+}
+
+// No claim can prove a guard in a function that takes `make`, so this one stands apart, as does
+// `items_beside`.
+fn Sequence.carry_out(
+  edit self,
+  order: [Int],
+  plan: Plan,
+  take made: List<Joint?>,
+  policy: Policy<Joint>,
+) -> (List<Item>, List<Joint>) {
+  proved require is_valid_order(order, @items.size), plan.fits(order, @items.size)
+  proved require plan.is_ready(@joints, made, policy)
+
+  claim policy is :merge(_) or is_permutation(@joints + result.1, old @joints + present(old made))
 
   Sequence { items: old_items, joints: old_joints } = replace(edit self, Sequence.new())
   (items, removed) = gather_items(old_items, order)
@@ -119,8 +139,7 @@ fn Sequence.request_planned<Item: Owned, Joint: Owned, E>(
   made
 }
 
-// The items that will be on each side of a place. This is a function of its own because no claim
-// can prove a guard in one that takes `make`.
+// The items that will be on each side of a place.
 fn Sequence.items_beside(self, order: [Int], place: Int) -> (read Item, read Item?) {
   proved require is_valid_order(order, @items.size), 0 <= place < order.size
 
