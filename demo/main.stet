@@ -45,6 +45,23 @@ fn replan_round() {
   print_route("Skip {skipped.name}:", route, unused)
 }
 
+fn tidy_round() {
+  farm = Stop { name: "Farm", east: 9, north: 2 }
+  bakery = Stop { name: "Bakery", east: 1, north: 1 }
+  inn = Stop { name: "Inn", east: 2, north: 5 }
+  var route = Route.connect([depot, farm, bakery, inn], plan_leg)
+  _ = route.set_trailing(plan_leg(inn, none))
+
+  canceled = route.sort_by(stop => plan_leg(depot, stop).blocks, :make_new, plan_leg)
+  print_route("Nearest first:", route, canceled)
+
+  (_, replaced) = route.rearrange([0, 2, 3, 1], :make_new, plan_leg)
+  print_route("Planner's order:", route, replaced)
+
+  (_, unused) = route.filter(stop => stop.north < 2, :merge(drive_through), plan_leg)
+  print_route("Skip the north:", route, unused)
+}
+
 data Comma { comment: Text? = none }
 type Arguments = Sequence<Text, Comma>
 
@@ -82,5 +99,6 @@ fn edit_call() {
 
 fn main() {
   replan_round()
+  tidy_round()
   edit_call()
 }

@@ -8,7 +8,9 @@ part of jointed
 // - `:keep_left`: the item on the left keeps the joint that followed it.
 // - `:keep_right`: the item on the right keeps the joint that led to it.
 // - `:merge(combine)`: where items are taken out from between two joints, those become
-//   `combine(left, right)`. Elsewhere there's nothing to merge, and it acts as `:keep_left`.
+//   `combine(left, right)`. `filter` and `rearrange` merge the joints between the removed items
+//   too, from the first to the last. Elsewhere there's nothing to merge, and it acts as
+//   `:keep_left`.
 // - `:make_new`: the joint is newly made.
 //
 // If the joint that one of the first three wants isn't available, it takes one that the edit would
