@@ -87,7 +87,7 @@ fn take_merged<Joint: Owned>(
   proved require is_pool_of(pool, joints), policy is :merge(_)
   proved require 0 <= start < end <= pool.size, every at in start..end { pool[at] is not none }
 
-  claim identical(result, merged_joint(joints, start, end, policy))
+  claim is_merge_of(result, joints, start, end, policy)
   claim pool.size == old pool.size
   claim every at, entry in pool {
     if start <= at < end { entry is none } else { identical(entry, (old pool)[at]) }
@@ -95,7 +95,12 @@ fn take_merged<Joint: Owned>(
 
   :merge(combine) = policy else never
   var joint = take_from(edit pool, start)
-  for at in start + 1..end { joint = combine(joint, take_from(edit pool, at)) }
+  for at in start + 1..end {
+    invariant is_merge_of(joint, joints, start, at, policy)
+
+    joint = combine(joint, take_from(edit pool, at))
+  }
+
   joint
 }
 
@@ -170,27 +175,29 @@ spec fn Origin.gives<Joint: Owned>(
 ) -> Bool {
   match self {
     :kept(at) => 0 <= at < before.size and identical(joint, before[at])
-    :merged(start, end) => 0 <= start < end <= before.size
-      and policy is :merge(_)
-      and identical(joint, merged_joint(before, start, end, policy))
+    :merged(start, end) =>
+      0 <= start < end <= before.size and is_merge_of(joint, before, start, end, policy)
     :new => false
   }
 }
 
-spec fn merged_joint<Joint: Owned>(
+// Whether `joint` is what `start..end` merge into: the first with the second, that with the third,
+// and so on. This can't just work the joint out, since a merge function may panic.
+spec fn is_merge_of<Joint: Owned>(
+  joint: Joint,
   joints: [Joint],
   start: Int,
   end: Int,
   policy: Policy<Joint>,
-) -> Joint {
-  require 0 <= start < end <= joints.size, policy is :merge(_)
+) -> Bool {
+  require 0 <= start < end <= joints.size
   decreases end - start
 
-  :merge(combine) = policy else never
-  if end - start == 1 {
-    joints[start]
-  } else {
-    combine(merged_joint(joints, start, end - 1, policy), joints[end - 1])
+  :merge(combine) = policy else return false
+  if end - start == 1 { return identical(joint, joints[start]) }
+  any earlier: Joint {
+    is_merge_of(earlier, joints, start, end - 1, policy)
+      and if combine(earlier, joints[end - 1]) returns merged { identical(joint, merged) }
   }
 }
 
