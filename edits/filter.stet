@@ -24,9 +24,6 @@ fn passing_positions(answers: [Bool]) -> List<Int> {
 
   var order = List<Int>()
   for at, passes in answers {
-    invariant is_valid_order(order, at) and order.is_sorted()
-    invariant every i in 0..at { order.has(i) == answers[i] }
-
     if passes { order.push(at) }
   }
 

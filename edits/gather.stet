@@ -13,9 +13,7 @@ fn gather_items<Item: Owned>(take items: List<Item>, order: [Int]) -> (List<Item
   var pool = into_pool(items), gathered = List<Item>()
   for done, at in order {
     invariant every i, entry in pool { (entry is none) == order[..done].has(i) }
-    invariant is_pool_of(pool, old items)
     invariant is_permutation(gathered + present(pool), old items)
-    invariant every i, item in gathered { identical(item, (old items)[order[i]]) }
 
     gathered.push(take_from(edit pool, at))
   }
@@ -77,6 +75,7 @@ fn gather_joints<Joint: Owned>(
   (gathered, leftovers(pool))
 }
 
+// `joints` is what the pool began with.
 fn take_merged<Joint: Owned>(
   edit pool: List<Joint?>,
   start: Int,
@@ -95,11 +94,7 @@ fn take_merged<Joint: Owned>(
 
   :merge(combine) = policy else never
   var joint = take_from(edit pool, start)
-  for at in start + 1..end {
-    invariant is_merge_of(joint, joints, start, at, policy)
-
-    joint = combine(joint, take_from(edit pool, at))
-  }
+  for at in start + 1..end { joint = combine(joint, take_from(edit pool, at)) }
 
   joint
 }

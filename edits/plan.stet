@@ -44,6 +44,7 @@ spec fn Plan.fits(self, order: [Int], item_count: Int) -> Bool {
     and @origins.size == max(order.size - Int(@places.size < item_count), 0)
 }
 
+// Takes the first four of the steps in README.md. The places that they leave empty stay `:new`.
 fn plan_joints<Joint: Owned>(
   order: [Int],
   item_count: Size,
@@ -111,14 +112,6 @@ fn Plan.keep_between_neighbors(edit self, order: [Int], item_count: Size) {
   }
 
   for place in 0..@origins.size {
-    invariant every i, origin in @origins {
-      if i < place {
-        origin == spanning_origin(order, item_count, i, false)
-      } else {
-        origin is :new
-      }
-    }
-
     (left, right) = sides(order, item_count, place)
     if (left - right).abs() == 1 { @keep(place, min(left, right)) }
   }
@@ -143,10 +136,6 @@ fn Plan.merge_across_removed(edit self, order: [Int], item_count: Size) {
   }
 
   for place in 0..@origins.size {
-    invariant every i, origin in @origins {
-      origin == spanning_origin(order, item_count, i, i < place)
-    }
-
     (left, right) = sides(order, item_count, place)
     (start, end) = (min(left, right), max(left, right))
     prove if end - start > 1 {
@@ -167,15 +156,6 @@ fn Plan.keep_from_side(edit self, order: [Int], item_count: Size, from_right: Bo
   }
 
   for place in 0..@origins.size {
-    invariant every i, origin in @origins {
-      origin
-        == if i < place {
-          (old self).offered(i, side_joint(order, item_count, i, from_right))
-        } else {
-          (old @origins)[i]
-        }
-    }
-
     (left, right) = sides(order, item_count, place)
     at = if from_right { right - 1 } else { left }
     if @origins[place] is :new and 0 <= at < @places.size and @places[at] is none {
@@ -190,17 +170,11 @@ fn Plan.use_spares(edit self) {
 
   var spare = 0
   for place in 0..@origins.size {
-    invariant 0 <= spare <= @places.size
-    invariant every i in 0..place { @has_first_spare(old self, i) }
-    invariant every i in place..@origins.size { @origins[i] == (old @origins)[i] }
-    invariant @is_used_up(old self, spare, place)
+    // No joint before `spare` is left, so the search never has to go back.
+    invariant 0 <= spare <= @places.size and @is_used_up(old self, spare, place)
 
     if @origins[place] is not :new { continue }
-    while spare < @places.size and @places[spare] is not none {
-      invariant @is_used_up(old self, spare, place)
-
-      spare += 1
-    }
+    while spare < @places.size and @places[spare] is not none { spare += 1 }
 
     if spare == @places.size { return }
     @keep(place, spare)

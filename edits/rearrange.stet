@@ -38,7 +38,6 @@ fn check_order(order: [Int], item_count: Size) fails BadPosition {
 
   var is_listed = List.filled(item_count, false)
   for done, at in order {
-    invariant is_valid_order(order[..done], item_count)
     invariant every i in 0..item_count { is_listed[i] == order[..done].has(i) }
 
     if at < 0 or at >= item_count { fail :out_of_range(at) }
@@ -123,14 +122,10 @@ fn Sequence.request_planned<Item: Owned, Joint: Owned, E>(
   for place, origin in plan.origins {
     invariant request.calls.size == plan.origins[..place].count(each => each is :new)
     invariant made.size == place and @was_asked_for(made, order)
-    invariant present(made).size == request.calls.size
 
     if origin is :new {
       (left, right) = @items_beside(order, place)
       made.push(some(request(left, right, make)))
-      prove any request<Item, Joint>(from, to) returned joint {
-        @will_link(made, order, place, from, joint, to)
-      }
     } else {
       made.push(none)
     }
