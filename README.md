@@ -38,7 +38,7 @@ Here the letters are items, the digits are joints and `*` is a new joint. What's
 | `:make_new` | `a * x * b` [1] | `a * c` [1, 2] | `a * c 3 d * b * e` [1, 2, 4] | `a * c 2 b * d` [1, 3] |
 
 - `:keep_left` lets an item keep the joint after it, and `:keep_right` the one before it.
-- `:merge` takes a named function, which can't fail or use ports, and merges the two joints that a removed or moved item leaves behind. Elsewhere it keeps from the left.
+- `:merge` takes a named function, which can't fail or use ports, and merges the joints that a removal or a move leaves behind. Elsewhere it keeps from the left.
 - Those three use any joint that would otherwise be discarded before they ask for a new one. So if a joint only makes sense between the two items that it was made for, choose `:make_new`.
 - Under every policy, two items that stay neighbors keep their joint, even if they change places. The joint isn't altered, so turn it around yourself if it has a direction.
 - So moving one item by just one place carries no joint along, and merges none. Under all but `:make_new`, moving `b` past `c` in `a 1 b 2 c 3 d` gives `a 1 c 2 b 3 d`.
@@ -57,6 +57,8 @@ Each edit ends with a policy and `make`, and returns the discarded joints. `make
 | `move(at, to, …)`, `move_range(start, end, to, …)` | Moves items so that the first ends up at `to`. |
 | `reverse(…)`, `reverse_range(start, end, …)` | Reverses items. |
 
+`filter`, `sort_by` and `rearrange` have a section of their own, below.
+
 | Other call | What it does |
 |-|-|
 | `new()`, `connect(items, make)` | Makes an empty sequence, or one with a new joint between each two items. |
@@ -67,7 +69,42 @@ Each edit ends with a policy and `make`, and returns the discarded joints. `make
 | `set_trailing(joint)`, `remove_trailing()` | Returns the previous one, if any. Setting one on an empty sequence fails with `NoItems`. |
 | `split_off(at)` | Returns the items from `at` on. The joint at the cut stays behind as the trailing one. |
 
-Positions count items from 0, and a range leaves out its `end`. As with a List, an edit that's out of range panics, and inserting or removing shifts what comes after. A move or a reversal only touches the items that it reorders. Neither items nor joints need to be copyable, but they have to own their data, and can't be `must finish`.
+Positions count items from 0, and a range leaves out its `end`. As with a List, an edit that's out of range panics (except `rearrange`, which fails), and inserting or removing shifts what comes after. A move or a reversal only touches the items that it reorders. Neither items nor joints need to be copyable, but they have to own their data, and can't be `must finish`.
+
+## Filtering, sorting and rearranging
+These change the whole sequence in one edit, and only ask for joints that end up in it.
+
+| Edit | What it does |
+|-|-|
+| `filter(keeps, …)` | Keeps the items that pass your test. Returns `(removed, discarded)`. |
+| `sort_by(key, …)` | Orders the items by their keys, smallest first. Ties keep their order, and a key with a NaN in it goes last. Returns the discarded joints. |
+| `rearrange(order, …)` | Takes the items' old positions in the order that you want, and removes those that you leave out. Returns `(removed, discarded)`. |
+
+```stet
+(skipped, _) = route.filter(stop => stop.name != "Troon", :merge(add), miles)
+_ = route.sort_by(stop => stop.mile, :make_new, miles)
+_ = route.rearrange([2, 0, 2], :make_new, miles) catch problem {
+  Console.print("{problem}")  // position 2 is repeated, if the route has three stops
+}
+```
+
+Removed items and discarded joints come back in their old order. Your test or key is asked once about each item, in order, before any joint is asked for. Like `make`, it may use ports, and if it fails, the edit fails in the same way and leaves the sequence as it was. `rearrange` refuses a bad list before it asks for or changes anything. It fails with a `BadPosition`, which is `:out_of_range(position)` or `:repeated(position)`, for the first one in the list.
+
+All three choose joints alike, by where the items end up. There's a trailing joint afterwards just if there was one and any item is left. Each step is done for the whole result before the next, fills only empty places, and uses only unused joints:
+1. Items that were neighbors, either way round, keep their joint.
+2. Under `:merge`, new neighbors that had only removed items between them, either way round, get all the joints that lay between them. Those are merged in their old order: the first with the second, that with the third, and so on. Nothing else is merged, so a sort merges none.
+3. Under `:keep_left` or `:merge`, a place gets the joint that followed its left item. Under `:keep_right`, it gets the one that preceded its right item.
+4. Under all but `:make_new`, the empty places, from left to right, get the unused joints in their old order.
+5. `make` is asked for the rest, from left to right. Joints that are still unused are discarded.
+
+| Policy | Keep `b`, `e` and `f` of `a 1 b 2 c 3 d 4 e 5 f` | Sort `c 1 a 2 e 3 d 4 b` | Rearrange `a 1 b 2 c 3 d 4 e 5 f` by 5, 2, 0, 4, 3 |
+|-|-|-|-|
+| `:keep_left` | `b 2 e 5 f` [1, 3, 4] | `a 2 b 4 c 1 d 3 e` | `f 2 c 3 a 1 e 4 d` [5] |
+| `:keep_right` | `b 4 e 5 f` [1, 2, 3] | `a 4 b 1 c 2 d 3 e` | `f 2 c 1 a 3 e 4 d` [5] |
+| `:merge(add)` | `b (2+3)+4 e 5 f` [1] | `a 2 b 4 c 1 d 3 e` | `f 3 c 1+2 a 5 e 4 d` |
+| `:make_new` | `b * e 5 f` [1, 2, 3, 4] | `a * b * c * d 3 e` [1, 2, 4] | `f * c * a * e 4 d` [1, 2, 3, 5] |
+
+`remove`, a reversal and, unless merging, a move give just what rearranging to the same order gives, though a move may ask for its new joints in another order.
 
 ## What's proved
 The proofs are for sequences of Ints, of any length, whatever `make` and the merge function return. The package can't look inside an item or a joint, but a proof about your own types takes a claim in your own program. They say nothing of a call in which your `make` or merge function panics.
@@ -83,6 +120,16 @@ Of every edit in the first table above, short forms included:
 
 Those are claimed of `insert_all`, `append`, `cut`, `move_range` and `reverse_range`, in edits/ and proved.stet. Each of the other six is proved to do just what one of those does, down to the calls of `make` and their order (proofs/short_forms.stet).
 
+Of `filter`, `sort_by` and `rearrange`, in edits/ and proofs/orders.stet:
+- Items and joints still alternate, and the package doesn't panic, whatever list you give it.
+- `rearrange` refuses every list with a position that's out of range or repeated, and no other. It names the first such position, and asks for no joint.
+- The items end up in the order that you listed, and the rest are handed back in their old order.
+- A filter keeps just the items that pass, in order, and a sort puts them all in order of their keys, with ties as they were. That's proved for a test or an Int key that depends only on the item. With any other, it's proved that no item is lost.
+- A filter or a sort that succeeds has asked once about each item, in order.
+- Each place gets the joint that the five steps choose for the items' new order, and the trailing joint stays or goes as described. `make` is called once for each place that's left empty, and what it returns goes between the items that it was given.
+- Every old joint is kept in one place, merged into one, or reported once as discarded, in its old order.
+- Apart from a refusal, an edit fails if your test, your key or `make` does, and not otherwise. None of them is called after that, and after any failure the sequence is as it was.
+
 Of the other calls:
 - `connect` asks for one joint for each two neighbors, and puts it between them. It fails if `make` does and not otherwise, and then asks for no more.
 - `from_parts` accepts just the lists that can alternate, and neither it nor `into_parts` alters them. A `Mismatch` has their sizes.
@@ -91,15 +138,19 @@ Of the other calls:
 - `set_trailing` and `remove_trailing` change only the trailing joint, and return the previous one.
 
 ## What's checked at run time
-- A position that's out of range panics.
+- A position that's out of range panics, or in `rearrange` is refused.
 - Alternation is a condition of the type itself, so it holds for any items and joints. Wherever your build doesn't prove it for your types, it's checked.
 
 ## What's only tested
-- A failure reaches you just as `make` gave it.
+- A failure reaches you just as `make`, your test or your key gave it.
+- `filter`, `sort_by` and `rearrange` ask for new joints from left to right.
+- `remove`, a reversal and, unless merging, a move give just what `rearrange` gives.
+- Sorting by keys that aren't Ints, and where a NaN goes.
+- Your test and your key can use a port and wait, and a filter or a sort whose time runs out partway changes nothing.
 - `make` can use a port and wait, and a move whose time runs out partway changes nothing.
 - Items and joints needn't be copyable.
-- A short move or reversal, a `push`, and removing the last item stay quick on a million items.
+- A short move or reversal, a `push`, and removing the last item stay quick on a million items. So do `filter`, `sort_by` and `rearrange`.
 - The short lists that an edit returns don't hold on to a long sequence's memory.
 - The failures' messages.
 
-The tests also compare all eleven edits with a plain model, for every position and policy on sequences of up to seven items, and on up to five they make each request for a joint fail in turn.
+The tests also compare the first table's eleven edits with a plain model, for every position and policy on sequences of up to seven items, and on up to five they make each request for a joint fail in turn. They do the same for `rearrange`, with every order of every choice of up to six items, and compare `filter` and `sort_by` with it.
