@@ -81,10 +81,10 @@ These change the whole sequence in one edit, and only ask for joints that end up
 | `rearrange(order, …)` | Takes the items' old positions in the order that you want, and removes those that you leave out. Returns `(removed, discarded)`. |
 
 ```stet
-(skipped, _) = route.filter(stop => stop.name != "Troon", :merge(add), miles)
-_ = route.sort_by(stop => stop.mile, :make_new, miles)
-_ = route.rearrange([2, 0, 2], :make_new, miles) catch problem {
-  Console.print("{problem}")  // position 2 is repeated, if the route has three stops
+_ = route.filter(place => place.name != "Troon", :merge(add), miles)
+_ = route.sort_by(place => place.mile, :make_new, miles)
+_ = route.rearrange([0, 0], :make_new, miles) catch problem {
+  Console.print("{problem}")  // position 0 is repeated
 }
 ```
 
