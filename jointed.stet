@@ -3,7 +3,7 @@
 
 pub module
 
-part edits/policy, edits/insert, edits/remove, edits/ends, edits/reverse, edits/move
+part edits/policy, edits/insert, edits/remove, edits/ends, edits/reverse, edits/move, edits/swap
 part edits/plan, edits/gather, edits/rearrange, edits/filter, edits/sort
 
 // The package has no `panic` of its own. `must not panic` would also cover its callers' `make`.

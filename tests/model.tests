@@ -76,6 +76,7 @@ type Edit =
   | move_range(Int, Int, Int)
   | reverse_all
   | reverse_range(Int, Int)
+  | swap(Int, Int)
 
 fn goal_of(words: Words, change: Edit) -> Goal {
   (items, has_trailing) = (words.items, words.has_trailing())
@@ -111,6 +112,12 @@ fn goal_of(words: Words, change: Edit) -> Goal {
       items: items[..start] + items[start..end].reversed() + items[end..],
       has_trailing,
     }
+    :swap(first, second) => {
+      var swapped = items
+      swapped[first] = items[second]
+      swapped[second] = items[first]
+      Goal { items: swapped, has_trailing }
+    }
   }
 }
 
@@ -142,6 +149,7 @@ fn apply<E>(
     :move_range(start, end, to) => words.move_range(start, end, to, policy, maker)
     :reverse_all => words.reverse(policy, maker)
     :reverse_range(start, end) => words.reverse_range(start, end, policy, maker)
+    :swap(first, second) => words.swap(first, second, policy, maker)
   }
 
   (Words.new(), discarded)
@@ -163,7 +171,7 @@ fn all_edits(size: Int) -> List<Edit> {
   for other in others { edits += [:append(other), :prepend(other)] }
   for at in 0..size {
     edits.push(:remove(at))
-    for to in 0..size { edits.push(:move(at, to)) }
+    for to in 0..size { edits += [:move(at, to), :swap(at, to)] }
   }
 
   for start in 0..=size {
@@ -226,6 +234,9 @@ test "an edit that's out of range panics" {
     :move_range(0, 2, 2),
     :reverse_range(at, at),
     :reverse_range(2, 1),
+    :swap(no_item, no_item),
+    :swap(no_item, 2),
+    :swap(0, no_item),
   ]
 
   sim.allow_panics(changes.size + 1)
