@@ -112,9 +112,25 @@ test "what can't be copied can be filtered, sorted and rearranged" {
   expect train.joints.map(coupler => coupler.number) == [1, 4]
 }
 
+test "what can't be copied can be swapped" {
+  var train =
+    Sequence<Wagon, Coupler>.connect(List.filled_by(6, number => Wagon { number }), couple)
+  _ = train.swap(1, 4, :keep_right, couple)
+  spares = train.swap(5, 0, :make_new, couple)
+  expect spares.map(spare => spare.number) == [3, 4]
+  expect train.items.map(wagon => wagon.number) == [5, 4, 2, 3, 1, 0]
+  expect train.joints.map(coupler => coupler.number) == [5, 1, 2, 0, 1]
+}
+
 test "an item or a joint that's none isn't lost in a rearrangement" {
   var gaps = Sequence<Int?, Int?>.from_parts([none, 1, none, 3], [none, 1, none])
   (removed, discarded) = gaps.rearrange([3, 0, 1], :make_new, (_, _) => none)
   expect gaps.items == [3, none, 1] and gaps.joints == [none, none]
   expect removed == [none] and discarded == [1, none]
+}
+
+test "a new joint that's none isn't lost in a swap" {
+  var gaps = Sequence<Int, Int?>.from_parts([0, 1, 2, 3, 4], [0, none, 2, 3, 4])
+  discarded = gaps.swap(1, 4, :make_new, (_, _) => none)
+  expect gaps.joints == [none, none, 2, none, none] and discarded == [0, none, 3, 4]
 }

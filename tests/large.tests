@@ -28,6 +28,19 @@ test "short moves and reversals, and edits at the end, stay quick on a million i
   expect numbers.items == items and numbers.joints.size == size - 1
 }
 
+// If each swap touched the items between the two, this would run out of time.
+test "swaps across a million items stay quick" {
+  policy: Policy<Int> = each(:keep_left, :keep_right, :merge(larger), :make_new)
+  items = List.filled_by(size, n => n)
+  var numbers = Numbers.connect(items, unit)
+  for round in 0..100_000 {
+    _ = numbers.swap(1, size - 2, policy, unit)
+    expect numbers.items[1] == if round % 2 == 0 { size - 2 } else { 1 }
+  }
+
+  expect numbers.items == items and numbers.joints.size == size - 1
+}
+
 // These items and their joints take 320 kB. That leaves plenty of room to edit them, but not for
 // each of a hundred edits to leave a list of that length behind.
 const long = 20_000
@@ -63,6 +76,7 @@ fn edit_far_and_wide(edit numbers: Numbers, policy: Policy<Int>, edit kept: List
   kept.push(numbers.append(numbers.split_off(1), policy, unit))
   kept.push(numbers.prepend(numbers.split_off(1), policy, unit))
   kept.push(numbers.move(1, long - 2, policy, unit))
+  kept.push(numbers.swap(1, long - 2, policy, unit))
   kept.push(numbers.reverse(policy, unit))
   kept.push(numbers.remove(1, policy, unit).1)
   kept.push(numbers.insert(1, 0, policy, unit))

@@ -171,6 +171,21 @@ test "a reversal gives what rearranging gives" {
   }
 }
 
+test "a swap gives what rearranging gives" {
+  original = each(all_sequences("a", 7))
+  policy = each(policies)
+  all = positions(original)
+  for first in all {
+    for second in all {
+      var words = original, requested = List<Text>()
+      discarded =
+        words.swap(first, second, policy, (left, right) => record(edit requested, left, right))
+      order = all.map(at => if at == first { second } else if at == second { first } else { at })
+      expect Outcome { words, requested, discarded } == rearranged(original, order, policy)
+    }
+  }
+}
+
 test "a move gives what rearranging gives, unless it merges" {
   original = each(all_sequences("a", 7))
   policy: Policy<Text> = each(:keep_left, :keep_right, :make_new)

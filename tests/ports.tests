@@ -23,6 +23,14 @@ test "an edit whose time runs out at any of its three requests changes nothing" 
   expect show(words) == five
 }
 
+test "a swap whose time runs out at any of its four requests changes nothing" {
+  six = "a 1 b 2 c 3 d 4 e 5 f"
+  var words = parse(six)
+  time = 0.5s + 1s * each(0..4)
+  expect tasks.within(time, () => words.swap(1, 4, :make_new, make_slowly)) fails NoAnswer {}
+  expect show(words) == six
+}
+
 fn look_up_slowly(item: Text) -> Text {
   if tasks.sleep(1s) is not :woke { fail NoAnswer {} }
   item
