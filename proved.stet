@@ -302,6 +302,15 @@ pub fn swap_items(
     numbers.items == items.with_item_at(first, items[second]).with_item_at(second, items[first])
   }
 
+  // New joints are made from left to right.
+  claim if succeeds and policy is :make_new and first != second {
+    (low, high, joints) = (min(first, second), max(first, second), numbers.joints)
+    maker.made
+      == (if low > 0 { [joints[low - 1]] } else { [] })
+        + (if high - low > 2 { [joints[low], joints[high - 1]] } else { [] })
+        + (if high < joints.size { [joints[high]] } else { [] })
+  }
+
   spec before = numbers.joints
   discarded = numbers.swap(first, second, policy, (left, right) => maker.next(left, right))
 
