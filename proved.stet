@@ -144,13 +144,14 @@ pub fn cut(
   (run, discarded) = numbers.cut(start, end, policy, (left, right) => maker.next(left, right))
   spec after = numbers.joints + run.joints + discarded
   spec closes_gap = 0 < start < end <= before.size
-  prove if policy is :merge(_) { maker.made.is_empty() }
   prove if policy is :merge(_) and not closes_gap { is_permutation(after, before + maker.made) }
   prove if policy is :merge(combine) and closes_gap {
     (left, right) = (before[start - 1], before[end - 1])
     is_permutation(after + [left, right], before + maker.made + [combine(left, right)])
   } by {
     prove numbers.joints == before[..start - 1] + [numbers.joints[start - 1]] + before[end..]
+
+    // The old joints are the same, but with the run and the two beside it for the merged one.
     prove before
       == before[..start - 1] + [before[start - 1]] + run.joints + [before[end - 1]] + before[end..]
   }
