@@ -17,7 +17,7 @@
 ## Other rules
 - Two items that swap places stay neighbors, also in a move by one place. So under `:keep_left`, moving `a` past `b` in `a 1 b 2 c 3` gives `b 1 a 2 c 3`.
 - Swapped items that are three or more places apart each take along the joint after them, or under `:keep_right` the one before. If one has none, the other leaves its own behind for it. Under `:make_new`, the joints beside them are discarded instead.
-- A swap merges nothing, asks for new joints from left to right, and leaves a trailing joint just if there was one.
+- A swap gives just what rearranging to that order gives. So it merges nothing, asks for new joints from left to right, and leaves a trailing joint just if there was one.
 - A swap takes no longer for the sequence being long, or the two items being far apart. A position that's out of range panics, even if it's swapped with itself.
 - A move may ask for its new joints in another order than rearranging does.
 - A failed insertion drops what it was given, and any joints that were already made.

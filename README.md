@@ -57,7 +57,7 @@ Each edit ends with a policy and `make`, and returns the discarded joints. `make
 | `move(at, to, …)`, `move_range(start, end, to, …)` | Moves items so that the first ends up at `to`. |
 | `reverse(…)`, `reverse_range(start, end, …)` | Reverses items. |
 
-`filter`, `sort_by` and `rearrange` have a section of their own, below.
+`swap` has a section of its own below, as do `filter`, `sort_by` and `rearrange`.
 
 | Other call | What it does |
 |-|-|
@@ -70,6 +70,26 @@ Each edit ends with a policy and `make`, and returns the discarded joints. `make
 | `split_off(at)` | Returns the items from `at` on. The joint at the cut stays behind as the trailing one. |
 
 Positions count items from 0, and a range leaves out its `end`. As with a List, an edit that's out of range panics (except `rearrange`, which fails), and inserting or removing shifts what comes after. A move or a reversal only touches the items that it reorders. Neither items nor joints need to be copyable, but they have to own their data, and can't be `must finish`.
+
+## Swapping
+`swap(first, second, …)` makes the items at two positions change places, and returns the discarded joints in their old order. The positions can come in either order, and swapping one with itself changes nothing. A swap takes no longer for the sequence being long, or the two items being far apart.
+
+```stet
+_ = route.swap(0, 1, :make_new, miles)
+```
+
+- Under `:keep_left` or `:merge`, each of the two takes along the joint that followed it, and nothing is merged. Under `:keep_right`, each takes the one that preceded it.
+- If one of them is at an end and has no joint to take along, the other leaves its own behind for it.
+- Under `:make_new`, the joints beside the two are discarded, and `make` is asked for new ones from left to right.
+- There's a trailing joint afterwards just if there was one before.
+
+**Items that are just one or two places apart are an exception.** They stay neighbors, of each other or of the item between them, and neighbors always keep their joint. So such a swap is a reversal of those two or three items: the joints outside them stay where they are, or under `:make_new` are the only ones replaced.
+
+| Policy | Swap `b` and `e` in `a 1 b 2 c 3 d 4 e 5 f` | Swap `b` and `e` in `a 1 b 2 c 3 d 4 e` | Swap `b` and `d` in `a 1 b 2 c 3 d 4 e` |
+|-|-|-|-|
+| `:keep_left`, `:merge(add)` | `a 1 e 5 c 3 d 4 b 2 f` | `a 1 e 2 c 3 d 4 b` | `a 1 d 3 c 2 b 4 e` |
+| `:keep_right` | `a 4 e 2 c 3 d 1 b 5 f` | `a 4 e 2 c 3 d 1 b` | `a 1 d 3 c 2 b 4 e` |
+| `:make_new` | `a * e * c 3 d * b * f` [1, 2, 4, 5] | `a * e * c 3 d * b` [1, 2, 4] | `a * d 3 c 2 b * e` [1, 4] |
 
 ## Filtering, sorting and rearranging
 These change the whole sequence in one edit, and only ask for joints that end up in it.
@@ -104,12 +124,12 @@ All three choose joints alike, by where the items end up. There's a trailing joi
 | `:merge(add)` | `b (2+3)+4 e 5 f` [1] | `a 2 b 4 c 1 d 3 e` | `f 3 c 1+2 a 5 e 4 d` |
 | `:make_new` | `b * e 5 f` [1, 2, 3, 4] | `a * b * c * d 3 e` [1, 2, 4] | `f * c * a * e 4 d` [1, 2, 3, 5] |
 
-`remove`, a reversal and, unless merging, a move give just what rearranging to the same order gives, though a move may ask for its new joints in another order.
+`remove`, a swap, a reversal and, unless merging, a move give just what rearranging to the same order gives, though a move may ask for its new joints in another order.
 
 ## What's proved
 The proofs are for sequences of Ints, of any length, whatever `make` and the merge function return. The package can't look inside an item or a joint, but a proof about your own types takes a claim in your own program. They say nothing of a call in which your `make` or merge function panics.
 
-Of every edit in the first table above, short forms included:
+Of every edit in the first table above, short forms included, and of `swap`:
 - Items and joints still alternate.
 - The package doesn't panic if your positions are in range. That's proved of `connect` and `split_off` too.
 - The items end up just where you asked, and `remove` and `cut` hand back the ones that they took out.
@@ -118,7 +138,7 @@ Of every edit in the first table above, short forms included:
 - Under each of the four policies, every joint is either kept, merged, or reported once as discarded. The discarded ones are in the order that they had, with an inserted run's last.
 - An edit fails if `make` does and not otherwise, and then the sequence is as it was. `make` isn't called again once it has failed.
 
-Those are claimed of `insert_all`, `append`, `cut`, `move_range` and `reverse_range`, in edits/ and proved.stet. Each of the other six is proved to do just what one of those does, down to the calls of `make` and their order (proofs/short_forms.stet).
+Those are claimed of `insert_all`, `append`, `cut`, `move_range`, `reverse_range` and `swap`, in edits/ and proved.stet. Each of the other six is proved to do just what one of those does, down to the calls of `make` and their order (proofs/short_forms.stet). It's also proved that a swap keeps a trailing joint just if there was one, and that one that succeeds has made its new joints from left to right.
 
 Of `filter`, `sort_by` and `rearrange`, in edits/ and proofs/orders.stet:
 - Items and joints still alternate, and the package doesn't panic, whatever list you give it.
@@ -144,13 +164,13 @@ Of the other calls:
 ## What's only tested
 - A failure reaches you just as `make`, your test or your key gave it.
 - `filter`, `sort_by` and `rearrange` ask for new joints from left to right.
-- `remove`, a reversal and, unless merging, a move give just what `rearrange` gives.
+- `remove`, a swap, a reversal and, unless merging, a move give just what `rearrange` gives.
 - Sorting by keys that aren't Ints, and where a NaN goes.
 - Your test and your key can use a port and wait, and a filter or a sort whose time runs out partway changes nothing.
-- `make` can use a port and wait, and a move whose time runs out partway changes nothing.
+- `make` can use a port and wait, and a move or a swap whose time runs out partway changes nothing.
 - Items and joints needn't be copyable.
-- A short move or reversal, a `push`, and removing the last item stay quick on a million items. So do `filter`, `sort_by` and `rearrange`.
+- A short move or reversal, a swap of items that are far apart, a `push`, and removing the last item stay quick on a million items. So do `filter`, `sort_by` and `rearrange`.
 - The short lists that an edit returns don't hold on to a long sequence's memory.
 - The failures' messages.
 
-The tests also compare the first table's eleven edits with a plain model, for every position and policy on sequences of up to seven items, and on up to five they make each request for a joint fail in turn. They do the same for `rearrange`, with every order of every choice of up to six items, and compare `filter` and `sort_by` with it.
+The tests also compare the first table's eleven edits and `swap` with a plain model, for every position and policy on sequences of up to seven items, and on up to five they make each request for a joint fail in turn. They do the same for `rearrange`, with every order of every choice of up to six items, and compare `filter` and `sort_by` with it.
