@@ -138,7 +138,7 @@ Of every edit in the first table above, short forms included, and of `swap`:
 - Under each of the four policies, every joint is either kept, merged, or reported once as discarded. The discarded ones are in the order that they had, with an inserted run's last.
 - An edit fails if `make` does and not otherwise, and then the sequence is as it was. `make` isn't called again once it has failed.
 
-Those are claimed of `insert_all`, `append`, `cut`, `move_range`, `reverse_range` and `swap`, in edits/ and proved.stet. Each of the other six is proved to do just what one of those does, down to the calls of `make` and their order (proofs/short_forms.stet). It's also proved that a swap keeps a trailing joint just if there was one, and that one that succeeds has made its new joints from left to right.
+Those are claimed of `insert_all`, `append`, `cut`, `move_range`, `reverse_range` and `swap`, in edits/ and proved.stet. Each of the other six is proved to do just what one of those does, down to the calls of `make` and their order (proofs/short_forms.stet). It's also proved that there's a trailing joint after a swap just if there was one before, and that a swap that succeeds has made its new joints from left to right.
 
 Of `filter`, `sort_by` and `rearrange`, in edits/ and proofs/orders.stet:
 - Items and joints still alternate, and the package doesn't panic, whatever list you give it.
