@@ -127,9 +127,11 @@ All three choose joints alike, by where the items end up. There's a trailing joi
 `remove`, a swap, a reversal and, unless merging, a move give just what rearranging to the same order gives, though a move may ask for its new joints in another order.
 
 ## What's proved
-The proofs are for sequences of Ints, of any length, whatever `make` and the merge function return. The package can't look inside an item or a joint, but a proof about your own types takes a claim in your own program. They say nothing of a call in which your `make` or merge function panics.
+The proofs are for sequences of any length whose items, joints and sort keys are Ints. Other types run the same code, but are only tested. The proofs hold whatever your `make` and merge function return, but say nothing of a call in which a function of yours panics.
 
-Of every edit in the first table above, short forms included, and of `swap`:
+**With some types of joint, `stet release` refuses a program that calls `filter`, `sort_by` or `rearrange`.** It proves parts of those edits again for your types, and that fails if a joint is a Text, a List or a record with a Text field. This is an open bug, which REVIEWS.md describes.
+
+Of the eleven edits under [Calls](#calls), and of `swap`:
 - Items and joints still alternate.
 - The package doesn't panic if your positions are in range. That's proved of `connect` and `split_off` too.
 - The items end up just where you asked, and `remove` and `cut` hand back the ones that they took out.
@@ -137,14 +139,15 @@ Of every edit in the first table above, short forms included, and of `swap`:
 - `make` is called only where the policy leaves no joint to reuse, and what it returns goes between the items that it was given.
 - Under each of the four policies, every joint is either kept, merged, or reported once as discarded. The discarded ones are in the order that they had, with an inserted run's last.
 - An edit fails if `make` does and not otherwise, and then the sequence is as it was. `make` isn't called again once it has failed.
+- A swap leaves a trailing joint just if there was one. If it succeeds, it has made its new joints from left to right.
 
-Those are claimed of `insert_all`, `append`, `cut`, `move_range`, `reverse_range` and `swap`, in edits/ and proved.stet. Each of the other six is proved to do just what one of those does, down to the calls of `make` and their order (proofs/short_forms.stet). It's also proved that there's a trailing joint after a swap just if there was one before, and that a swap that succeeds has made its new joints from left to right.
+The claims are in edits/ and proved.stet. They cover `insert`, `push`, `prepend`, `remove`, `move` and `reverse` because each is proved to do just what one of the other edits does (proofs/short_forms.stet).
 
 Of `filter`, `sort_by` and `rearrange`, in edits/ and proofs/orders.stet:
 - Items and joints still alternate, and the package doesn't panic, whatever list you give it.
 - `rearrange` refuses every list with a position that's out of range or repeated, and no other. It names the first such position, and asks for no joint.
 - The items end up in the order that you listed, and the rest are handed back in their old order.
-- A filter keeps just the items that pass, in order, and a sort puts them all in order of their keys, with ties as they were. That's proved for a test or an Int key that depends only on the item. With any other, it's proved that no item is lost.
+- A filter keeps just the items that pass, in order, and a sort puts them all in order of their keys, with ties as they were. That's proved if your test or key depends only on the item. If it also depends on something else, such as its earlier calls, it's still proved that no item is lost.
 - A filter or a sort that succeeds has asked once about each item, in order.
 - Each place gets the joint that the five steps choose for the items' new order, and the trailing joint stays or goes as described. `make` is called once for each place that's left empty, and what it returns goes between the items that it was given.
 - Every old joint is kept in one place, merged into one, or reported once as discarded, in its old order.
@@ -165,7 +168,7 @@ Of the other calls:
 - A failure reaches you just as `make`, your test or your key gave it.
 - `filter`, `sort_by` and `rearrange` ask for new joints from left to right.
 - `remove`, a swap, a reversal and, unless merging, a move give just what `rearrange` gives.
-- Sorting by keys that aren't Ints, and where a NaN goes.
+- Items, joints and sort keys that aren't Ints, and where a key with a NaN goes.
 - Your test and your key can use a port and wait, and a filter or a sort whose time runs out partway changes nothing.
 - `make` can use a port and wait, and a move or a swap whose time runs out partway changes nothing.
 - Items and joints needn't be copyable.
@@ -173,4 +176,4 @@ Of the other calls:
 - The short lists that an edit returns don't hold on to a long sequence's memory.
 - The failures' messages.
 
-The tests also compare the first table's eleven edits and `swap` with a plain model, for every position and policy on sequences of up to seven items, and on up to five they make each request for a joint fail in turn. They do the same for `rearrange`, with every order of every choice of up to six items, and compare `filter` and `sort_by` with it.
+The tests also compare the edits with a plain model, under every policy. They try `swap` and the eleven edits under [Calls](#calls) at every position of up to seven items, and `rearrange` with every order of every choice of up to six. On up to five items, they make each request for a joint fail in turn. `filter` and `sort_by` are compared with `rearrange`.
