@@ -64,7 +64,7 @@ fn gather_joints<Joint: Owned>(
 
     joint = match origin {
       :kept(at) => take_from(edit pool, at)
-      :merged(start, end) => take_merged(edit pool, start, end, policy, proof_only(old joints))
+      :merged(start, end) => take_merged(edit pool, start, end, policy)
       :new => take_from(edit made, place)
     }
 
@@ -75,18 +75,23 @@ fn gather_joints<Joint: Owned>(
   (gathered, leftovers(pool))
 }
 
-// `joints` is what the pool began with.
 fn take_merged<Joint: Owned>(
   edit pool: List<Joint?>,
   start: Int,
   end: Int,
   policy: Policy<Joint>,
-  joints: ProofOnly<List<Joint>>,
 ) -> Joint {
-  proved require is_pool_of(pool, joints), policy is :merge(_)
+  proved require policy is :merge(_)
   proved require 0 <= start < end <= pool.size, every at in start..end { pool[at] is not none }
 
-  claim is_merge_of(result, joints, start, end, policy)
+  // `joints` is what the pool began with. A `ProofOnly` parameter wouldn't do, since the Texts or
+  // Lists in one may be too long to merge.
+  claim every joints: List<Joint> {
+    if is_pool_of(old pool, joints) {
+      identical(merge_of(joints, start, end, policy), some(result))
+    }
+  }
+
   claim pool.size == old pool.size
   claim every at, entry in pool {
     if start <= at < end { entry is none } else { identical(entry, (old pool)[at]) }
@@ -170,30 +175,28 @@ spec fn Origin.gives<Joint: Owned>(
 ) -> Bool {
   match self {
     :kept(at) => 0 <= at < before.size and identical(joint, before[at])
-    :merged(start, end) =>
-      0 <= start < end <= before.size and is_merge_of(joint, before, start, end, policy)
+    :merged(start, end) => 0 <= start < end <= before.size
+      and identical(merge_of(before, start, end, policy), some(joint))
     :new => false
   }
 }
 
-// Whether `joint` is what `start..end` merge into: the first with the second, that with the third,
-// and so on. This can't just work the joint out, since a merge function may panic.
-spec fn is_merge_of<Joint: Owned>(
-  joint: Joint,
+// What `start..end` merge into: the first with the second, that with the third, and so on. It's
+// none if the merge function doesn't return.
+spec fn merge_of<Joint: Owned>(
   joints: [Joint],
   start: Int,
   end: Int,
   policy: Policy<Joint>,
-) -> Bool {
+) -> Joint? {
   require 0 <= start < end <= joints.size
   decreases end - start
 
-  :merge(combine) = policy else return false
-  if end - start == 1 { return identical(joint, joints[start]) }
-  any earlier: Joint {
-    is_merge_of(earlier, joints, start, end - 1, policy)
-      and if combine(earlier, joints[end - 1]) returns merged { identical(joint, merged) }
-  }
+  :merge(combine) = policy else return none
+  if end - start == 1 { return some(joints[start]) }
+  earlier = try merge_of(joints, start, end - 1, policy)
+  never_returns = if combine(earlier, joints[end - 1]) returns _ { false }
+  if never_returns { none } else { some(combine(earlier, joints[end - 1])) }
 }
 
 // The values whose positions pass the test, in order.
