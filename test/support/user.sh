@@ -35,3 +35,17 @@ release_program() (
   quietly stet release
   expect_output "$2" out/main
 )
+
+# release_library NAME CALL OUTPUT: releases the library on standard input for Python, where CALL
+# has to give OUTPUT. Then adds the library to a new program.
+release_library() (
+  start "$1" package empty --name route
+  cat > route.stet
+  quietly stet add "$package" local/jointed
+  quietly stet release --lib python route.stet -o dist
+  python3 -m zipfile -e dist/*.whl "$work/$1-wheel"
+  expect_output "$3" env PYTHONPATH="$work/$1-wheel" python3 -c "from stet_route import *; print($2)"
+
+  start "$1-user" tool empty
+  quietly stet add "$work/$1" local/route
+)
