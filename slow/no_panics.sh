@@ -3,3 +3,4 @@
 . test/support/kinds.sh
 
 program "must not panic" "$every_kind" | release_program kinds true
+library "must not panic" "$every_kind" | release_library kinds_library 'it_works()' True

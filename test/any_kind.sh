@@ -4,3 +4,5 @@
 
 program "" text,text,text | release_program text true
 program "" "$every_kind" | release_program kinds true
+library "" text,text,text | release_library text_library 'it_works()' True
+library "" "$every_kind" | release_library kinds_library 'it_works()' True

@@ -5,3 +5,4 @@
 
 program "must not panic" tree,text,text | release_program text true
 program "must not panic" text,tree,version | release_program tree true
+library "must not panic" tree,text,text | release_library text_library 'it_works()' True

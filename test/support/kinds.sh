@@ -25,3 +25,10 @@ program() {
   uses "$2"
   printf '\nfn main() { Console.print("{works()}") }\n'
 }
+
+# library FIRST_LINE KINDS: prints a public library, whose `it_works` should return true.
+library() {
+  printf 'pub module\n\n%s\n\n' "$1"
+  uses "$2"
+  printf '\nexport fn it_works() -> Bool { works() }\n'
+}
