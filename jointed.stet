@@ -6,7 +6,12 @@ pub module
 part edits/policy, edits/insert, edits/remove, edits/ends, edits/reverse, edits/move, edits/swap
 part edits/plan, edits/gather, edits/rearrange, edits/filter, edits/sort
 
-// The package has no `panic` of its own. `must not panic` would also cover its callers' `make`.
+// The package's only `panic` is in `ruled_out`, which is proved never to be called.
+// `must not panic` would also cover its callers' `make`.
+//
+// A user's build proves these guards again for the user's types, and a public library's does that
+// without claims. So `stet check` mustn't leave any to `stet prove`: give it a plain `require` or a
+// short claim, or else call `ruled_out`.
 must only panic explicitly
 
 // `joints[i]` follows `items[i]`. If the last item has a joint, that's the trailing joint.

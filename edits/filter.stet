@@ -19,6 +19,7 @@ pub fn Sequence.filter<Item: Owned, Joint: Owned, E>(
 }
 
 fn passing_positions(answers: [Bool]) -> List<Int> {
+  claim is_in_range(result, answers.size)
   claim is_valid_order(result, answers.size) and result.is_sorted()
   claim every at, passes in answers { result.has(at) == passes }
 

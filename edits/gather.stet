@@ -97,7 +97,7 @@ fn take_merged<Joint: Owned>(
     if start <= at < end { entry is none } else { identical(entry, (old pool)[at]) }
   }
 
-  :merge(combine) = policy else never
+  :merge(combine) = policy else ruled_out()
   var joint = take_from(edit pool, start)
   for at in start + 1..end { joint = combine(joint, take_from(edit pool, at)) }
 
@@ -125,9 +125,18 @@ fn take_from<T: Owned>(edit pool: List<T?>, at: Int) -> T {
     present(pool),
     present(pool[..at]) + present([pool[at]]) + present(pool[at + 1..]),
   )
-  value = pool[at].take() else never
+  edit entry = pool.get(at) else ruled_out()
+  value = entry.take() else ruled_out()
   prove identical(present(pool), present((old pool)[..at]) + present((old pool)[at + 1..]))
   value
+}
+
+// Stands in for `never` where it takes claims to show that a line isn't reached. Each caller still
+// has to prove that. But this isn't generic, so it leaves no guard for a user's build to refuse.
+fn ruled_out() -> never {
+  proved require false
+
+  panic("jointed reached a line that its proofs rule out")
 }
 
 // These get a list of their own, so that a few of them don't hold on to the whole pool's memory.

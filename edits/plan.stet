@@ -38,8 +38,11 @@ spec fn is_valid_order(order: [Int], item_count: Int) -> Bool {
   }
 }
 
+// The part of `is_valid_order` that `stet check` can follow, and all that the guards need.
+fn is_in_range(order: [Int], item_count: Size) -> Bool { order.all(at => 0 <= at < item_count) }
+
 // Whether the plan has a place for each joint that the order needs.
-spec fn Plan.fits(self, order: [Int], item_count: Int) -> Bool {
+fn Plan.fits(self, order: [Int], item_count: Size) -> Bool {
   item_count - 1 <= @places.size <= item_count
     and @origins.size == max(order.size - Int(@places.size < item_count), 0)
 }
@@ -51,7 +54,7 @@ fn plan_joints<Joint: Owned>(
   joint_count: Size,
   policy: Policy<Joint>,
 ) -> Plan {
-  require item_count - 1 <= joint_count <= item_count
+  require item_count - 1 <= joint_count <= item_count, is_in_range(order, item_count)
   proved require is_valid_order(order, item_count)
 
   claim result.places.size == joint_count and result.fits(order, item_count)
@@ -103,7 +106,8 @@ fn sides(order: [Int], item_count: Size, place: Int) -> (Int, Int) {
 }
 
 fn Plan.keep_between_neighbors(edit self, order: [Int], item_count: Size) {
-  proved require is_valid_order(order, item_count), @fits(order, item_count)
+  require is_in_range(order, item_count), @fits(order, item_count)
+  proved require is_valid_order(order, item_count)
   proved require every origin in @origins { origin is :new }
 
   claim @origins.size == old @origins.size and @places.size == old @places.size
@@ -118,7 +122,8 @@ fn Plan.keep_between_neighbors(edit self, order: [Int], item_count: Size) {
 }
 
 fn Plan.merge_across_removed(edit self, order: [Int], item_count: Size) {
-  proved require is_valid_order(order, item_count), @fits(order, item_count)
+  require is_in_range(order, item_count), @fits(order, item_count)
+  proved require is_valid_order(order, item_count)
   proved require every place, origin in @origins {
     origin == spanning_origin(order, item_count, place, false)
   }
@@ -148,7 +153,8 @@ fn Plan.merge_across_removed(edit self, order: [Int], item_count: Size) {
 }
 
 fn Plan.keep_from_side(edit self, order: [Int], item_count: Size, from_right: Bool) {
-  proved require is_valid_order(order, item_count), @fits(order, item_count)
+  require is_in_range(order, item_count), @fits(order, item_count)
+  proved require is_valid_order(order, item_count)
 
   claim @origins.size == old @origins.size and @places.size == old @places.size
   claim every place, origin in @origins {
@@ -182,16 +188,16 @@ fn Plan.use_spares(edit self) {
 }
 
 fn Plan.keep(edit self, place: Int, at: Int) {
-  proved require 0 <= place < @origins.size, @origins[place] is :new
-  proved require 0 <= at < @places.size, @places[at] is none
+  require 0 <= place < @origins.size, 0 <= at < @places.size
+  proved require @origins[place] is :new, @places[at] is none
 
   @origins[place] = :kept(at)
   @places[at] = place
 }
 
 fn Plan.merge(edit self, place: Int, start: Int, end: Int) {
-  proved require 0 <= place < @origins.size, @origins[place] is :new
-  proved require 0 <= start < end <= @places.size, every at in start..end { @places[at] is none }
+  require 0 <= place < @origins.size, 0 <= start < end <= @places.size
+  proved require @origins[place] is :new, every at in start..end { @places[at] is none }
 
   @origins[place] = :merged(start, end)
   @places[start..end].fill(place)

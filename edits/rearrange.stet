@@ -34,6 +34,7 @@ pub fn Sequence.rearrange<Item: Owned, Joint: Owned, E>(
 
 fn check_order(order: [Int], item_count: Size) fails BadPosition {
   claim succeeds == is_valid_order(order, item_count)
+  claim if succeeds { is_in_range(order, item_count) }
   claim if fails BadPosition(problem) { problem.is_first_in(order, item_count) }
 
   var is_listed = List.filled(item_count, false)
@@ -53,6 +54,7 @@ fn Sequence.reorder<Item: Owned, Joint: Owned, E>(
   policy: Policy<Joint>,
   make: fn(Item, read Item?) -> Joint fails E,
 ) -> (List<Item>, List<Joint>) fails E {
+  require is_in_range(order, @items.size)
   proved require is_valid_order(order, @items.size)
 
   claim fails == (request failed)
@@ -75,8 +77,7 @@ fn Sequence.reorder<Item: Owned, Joint: Owned, E>(
   @carry_out(order, plan, made, policy)
 }
 
-// No claim can prove a guard in a function that takes `make`, so this one stands apart, as does
-// `items_beside`.
+// Puts the items and joints where the order and the plan say, now that nothing can fail.
 fn Sequence.carry_out(
   edit self,
   order: [Int],
@@ -84,7 +85,8 @@ fn Sequence.carry_out(
   take made: List<Joint?>,
   policy: Policy<Joint>,
 ) -> (List<Item>, List<Joint>) {
-  proved require is_valid_order(order, @items.size), plan.fits(order, @items.size)
+  require is_in_range(order, @items.size), plan.fits(order, @items.size)
+  proved require is_valid_order(order, @items.size)
   proved require plan.is_ready(@joints, made, policy)
 
   claim policy is :merge(_) or is_permutation(@joints + result.1, old @joints + present(old made))
@@ -103,7 +105,8 @@ fn Sequence.request_planned<Item: Owned, Joint: Owned, E>(
   plan: Plan,
   make: fn(Item, read Item?) -> Joint fails E,
 ) -> List<Joint?> fails E {
-  proved require is_valid_order(order, @items.size), plan.fits(order, @items.size)
+  require is_in_range(order, @items.size), plan.fits(order, @items.size)
+  proved require is_valid_order(order, @items.size)
 
   claim if succeeds {
     result.size == plan.origins.size
@@ -124,22 +127,14 @@ fn Sequence.request_planned<Item: Owned, Joint: Owned, E>(
     invariant made.size == place and @was_asked_for(made, order)
 
     if origin is :new {
-      (left, right) = @items_beside(order, place)
-      made.push(some(request(left, right, make)))
+      (left, right) = sides(order, @items.size, place)
+      made.push(some(request(@items[left], @items.get(right), make)))
     } else {
       made.push(none)
     }
   }
 
   made
-}
-
-// The items that will be on each side of a place.
-fn Sequence.items_beside(self, order: [Int], place: Int) -> (read Item, read Item?) {
-  proved require is_valid_order(order, @items.size), 0 <= place < order.size
-
-  (left, right) = sides(order, @items.size, place)
-  (@items[left], @items.get(right))
 }
 
 spec fn BadPosition.is_first_in(self, order: [Int], item_count: Int) -> Bool {

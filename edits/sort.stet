@@ -21,6 +21,7 @@ pub fn Sequence.sort_by<Item: Owned, Joint: Owned, K: Ordered, E>(
 fn sorted_positions<K: Ordered>(keys: [K]) -> List<Int> {
   spec has_no_nan = every key in keys { key == key }
 
+  claim is_in_range(result, keys.size)
   claim result.size == keys.size and is_valid_order(result, keys.size)
   claim if has_no_nan {
     every j, later in result {
