@@ -34,3 +34,6 @@ one_edit records Stop Int 1 'filter(stop => stop.name != "b", :keep_left, make)'
 one_edit texts Text Text '", "' 'filter(stop => stop != "b", :keep_left, make)' "['b', 'a']" "['a']"
 one_edit sorted_texts Text Text '", "' 'sort_by(stop => stop, :keep_left, make)' \
   "['b', 'a']" "['a', 'b']"
+
+one_edit push_f64 Text F64 1.5 'push("b", :keep_left, make)' "['a']" "['a', 'b']"
+one_edit insert_f32 Text F32 1.5 'insert(0, "b", :keep_left, make)' "['a']" "['b', 'a']"
