@@ -155,6 +155,9 @@ fn Spares.unused(take self) -> List<Joint> {
 }
 
 fn as_list<Joint: Owned>(take joint: Joint?) -> List<Joint> {
+  // `stet check` can tell this from the body, except where a joint is a float.
+  claim result.size == Int(old joint is not none)
+
   match take joint {
     some(only) => [only]
     none => []
