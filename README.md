@@ -124,6 +124,15 @@ All three choose joints alike, by where the items end up. There's a trailing joi
 | `:merge(add)` | `b (2+3)+4 e 5 f` [1] | `a 2 b 4 c 1 d 3 e` | `f 3 c 1+2 a 5 e 4 d` |
 | `:make_new` | `b * e 5 f` [1, 2, 3, 4] | `a * b * c * d 3 e` [1, 2, 4] | `f * c * a * e 4 d` [1, 2, 3, 5] |
 
+**A merge that copies its left joint is very slow across a long gap.** That joint is all that's been merged so far, so twice the gap takes four times as long. Keeping just the ends of 400,000 items takes about 6 s if `", "` joints are merged by `left + right`, even with `take`. It takes about 20 ms if the merge takes over its left joint and adds to it:
+
+```stet
+fn run_together(take left: Text, right: Text) -> Text {
+  left.add(right)
+  left
+}
+```
+
 `remove`, a swap, a reversal and, unless merging, a move give just what rearranging to the same order gives, though a move may ask for its new joints in another order.
 
 ## What's proved
@@ -172,7 +181,7 @@ Of the other calls:
 - Your test and your key can use a port and wait, and a filter or a sort whose time runs out partway changes nothing.
 - `make` can use a port and wait, and a move or a swap whose time runs out partway changes nothing.
 - Items and joints needn't be copyable.
-- A short move or reversal, a swap of items that are far apart, a `push`, and removing the last item stay quick on a million items. So do `filter`, `sort_by` and `rearrange`.
+- A short move or reversal, a swap of items that are far apart, a `push`, and removing the last item stay quick on a million items. So do `filter`, `sort_by` and `rearrange`, and merging a million texts by adding to the left one.
 - The short lists that an edit returns don't hold on to a long sequence's memory.
 - The failures' messages.
 

@@ -135,6 +135,19 @@ test "the even items of a million are kept, and their joints are added up" {
   expect removed == List.filled_by(size / 2, n => 2 * n + 1) and discarded == [1]
 }
 
+// README.md's quick merge. If the package copied the left joint to pass it in, this would run out
+// of time.
+fn run_together(take left: Text, right: Text) -> Text {
+  left.add(right)
+  left
+}
+
+test "a million texts are merged quickly by adding to the left one" {
+  var words = Sequence<Int, Text>.connect(List.filled_by(size, n => n), (_, _) => ", ")
+  _ = words.filter(n => n == 0 or n == size - 1, :merge(run_together), (_, _) => "*")
+  expect words.joints == [", ".repeat(size - 1)]
+}
+
 test "a million items are shuffled, and then sorted by a key with many ties" {
   policy: Policy<Int> = each(:keep_left, :keep_right, :merge(add), :make_new)
   var numbers = Numbers.connect(List.filled_by(size, n => n), unit)
