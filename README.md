@@ -57,6 +57,14 @@ Each edit ends with a policy and `make`, and returns the discarded joints. `make
 | `move(at, to, …)`, `move_range(start, end, to, …)` | Moves items so that the first ends up at `to`. |
 | `reverse(…)`, `reverse_range(start, end, …)` | Reverses items. |
 
+**A joined sequence ends as its second part did,** with a trailing joint just if that part had one. An empty second part changes nothing. So appending to a round trip drops the way home, and the discarded joints don't show it. To keep a round trip closed, insert at the end, with `push`, `insert` or `insert_all`.
+
+| Policy | Append `c` to `a 1 b 2` | Insert `c` at its end |
+|-|-|-|
+| `:keep_left`, `:merge(add)` | `a 1 b 2 c` | `a 1 b 2 c *` |
+| `:keep_right` | `a 1 b 2 c` | `a 1 b * c 2` |
+| `:make_new` | `a 1 b * c` [2] | `a 1 b * c *` [2] |
+
 `swap` has a section of its own below, as do `filter`, `sort_by` and `rearrange`.
 
 | Other call | What it does |

@@ -21,6 +21,21 @@ test "joining reuses a trailing joint, unless a new one is wanted" {
   expect join("a", "b 2", each(policies)) == "a (ab) b 2"
 }
 
+test "appending to a round trip leaves it open, and inserting at its end keeps it closed" {
+  (policy, appended, inserted): (Policy<Text>, Text, Text) = each(
+    (:keep_left, "a 1 b 2 c", "a 1 b 2 c (c$)"),
+    (:merge(add), "a 1 b 2 c", "a 1 b 2 c (c$)"),
+    (:keep_right, "a 1 b 2 c", "a 1 b (bc) c 2"),
+    (:make_new, "a 1 b (bc) c / 2", "a 1 b (bc) c (c$) / 2"),
+  )
+
+  expect join("a 1 b 2", "c", policy) == appended
+
+  var words = parse("a 1 b 2")
+  discarded = words.insert_all(2, parse("c"), policy, make)
+  expect outcome(words, discarded) == inserted
+}
+
 test "joining an empty sequence changes nothing" {
   text = each("", "a", "a 1")
   policy = each(policies)
