@@ -146,8 +146,6 @@ fn run_together(take left: Text, right: Text) -> Text {
 ## What's proved
 The proofs are for sequences of any length whose items, joints and sort keys are Ints. Other types run the same code, but are only tested. The proofs hold whatever your `make` and merge function return, but say nothing of a call in which a function of yours panics.
 
-**With some types of joint, `stet release` refuses a program that calls `filter`, `sort_by` or `rearrange`.** It proves parts of those edits again for your types, and that fails if a joint is a Text, a List or a record with a Text field. This is an open bug, which REVIEWS.md describes.
-
 Of the eleven edits under [Calls](#calls), and of `swap`:
 - Items and joints still alternate.
 - The package doesn't panic if your positions are in range. That's proved of `connect` and `split_off` too.
@@ -192,5 +190,6 @@ Of the other calls:
 - A short move or reversal, a swap of items that are far apart, a `push`, and removing the last item stay quick on a million items. So do `filter`, `sort_by` and `rearrange`, and merging a million texts by adding to the left one.
 - The short lists that an edit returns don't hold on to a long sequence's memory.
 - The failures' messages.
+- A program or a public library that uses any of the edits can be released, and the library can be added, whatever its items, joints and keys are. The scripts in test/ try that with 22 kinds of value, and slow/no_panics.sh does so under `must not panic`. If you say that, or have claims of your own, your first release takes some seconds longer for each type, since it proves parts of `filter`, `sort_by` and `rearrange` again.
 
 The tests also compare the edits with a plain model, under every policy. They try `swap` and the eleven edits under [Calls](#calls) at every position of up to seven items, and `rearrange` with every order of every choice of up to six. On up to five items, they make each request for a joint fail in turn. `filter` and `sort_by` are compared with `rearrange`.
