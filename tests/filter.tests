@@ -1,5 +1,5 @@
 import jointed { Policy }
-import ./notation { FailingMaker, NoJoint, add, make, outcome, parse, policies, show }
+import ./notation { FailingMaker, NoJoint, add, bracket, make, outcome, parse, policies, show }
 
 // Keeps the letters in `kept`. Returns the removed items, and the sequence with what it discarded.
 fn filter(text: Str, kept: Str, policy: Policy<Text>) -> (Text, Text) {
@@ -25,8 +25,6 @@ test "there's a trailing joint until the last item goes" {
   expect filter(three, "a", :make_new) == ("b c", "a (a$) / 1 2 3")
   expect filter(three, "", each(policies)) == ("a b c", " / 1 2 3")
 }
-
-fn bracket(left: Text, right: Text) -> Text { "({left}+{right})" }
 
 test "joints are merged from the first to the last" {
   expect filter(six, "bef", :merge(bracket)).1 == "b ((2+3)+4) e 5 f / 1"

@@ -1,5 +1,5 @@
 import jointed { Policy }
-import ./notation { add, make, outcome, parse, policies }
+import ./notation { FailingMaker, add, make, outcome, parse, policies }
 
 fn move(text: Str, at: Int, to: Int, policy: Policy<Text>) -> Text {
   var words = parse(text)
@@ -48,4 +48,12 @@ test "a run takes its inner joints along" {
 test "a move that goes nowhere changes nothing" {
   policy = each(policies)
   expect move(five, 2, 2, policy) == five and move_range(five, 1, 1, 4, policy) == five
+}
+
+// Users aren't promised this order, but it shouldn't change by accident.
+test "a move asks for its two outer joints, and then for the one between them" {
+  var words = parse(five), maker = FailingMaker { refused: "" }
+  discarded = words.move(1, 3, :make_new, (left, right) => maker.make(left, right))
+  expect outcome(words, discarded) == "a (ac) c 3 d (db) b (be) e / 1 2 4"
+  expect maker.requested == ["(ac)", "(be)", "(db)"]
 }

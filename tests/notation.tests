@@ -40,6 +40,9 @@ pub fn FailingMaker.make(edit self, left: Text, right: read Text?) -> Text fails
 
 pub fn add(left: Text, right: Text) -> Text { "{left}+{right}" }
 
+// Merges as `add` does, but shows which joints were merged first.
+pub fn bracket(left: Text, right: Text) -> Text { "({left}+{right})" }
+
 // Shows a sequence, and then any joints that its edit discarded.
 pub fn outcome(sequence: Words, discarded: [Text]) -> Text {
   if discarded.is_empty() { show(sequence) } else { "{show(sequence)} / {discarded.join(" ")}" }

@@ -1,5 +1,5 @@
 import jointed { BadPosition, Policy }
-import ./notation { FailingMaker, add, make, outcome, parse, policies, show }
+import ./notation { FailingMaker, add, bracket, make, outcome, parse, policies, show }
 
 // Returns the removed items, and the sequence with what it discarded.
 fn rearrange(text: Str, order: [Int], policy: Policy<Text>) -> (Text, Text) {
@@ -21,6 +21,10 @@ test "the policy chooses the joints of items in a new order" {
 test "what's removed and discarded comes back in its old order" {
   expect rearrange(six, [4, 1], :make_new) == ("a c d f", "e (eb) b / 1 2 3 4 5")
   expect rearrange("a 1 b 2", [], each(policies)) == ("a b", " / 1 2")
+}
+
+test "joints merge in their old order, even if their items are now the other way round" {
+  expect rearrange("a 1 b 2 c 3 d 4", [3, 0], :merge(bracket)) == ("b c", "d ((1+2)+3) a 4")
 }
 
 test "a list is refused for its first bad position, before anything is asked for or changed" {

@@ -41,6 +41,21 @@ test "keys that aren't numbers go last, and don't disturb the rest" {
   expect show(words) == "1 , 2 , 3 , y , x"
 }
 
+// Sorts the items a, b, c and so on, whose keys are listed in that order.
+fn sort_by_listed<K: Ordered + Copy>(text: Str, keys: [K]) -> Text {
+  sort_by(text, item => keys[item[0] - 'a'], :keep_left)
+}
+
+test "the two zeros tie, and a NaN goes after infinity" {
+  keys = [0.0, 0.0 / 0.0, -0.0, F64.infinity(), -F64.infinity()]
+  expect sort_by_listed("a 1 b 2 c 3 d 4 e", keys) == "e 2 a 1 c 3 d 4 b"
+}
+
+test "a key with a NaN in it goes last, however it begins" {
+  keys = [(0, 0.0 / 0.0), (2, 1.0), (1, 1.0)]
+  expect sort_by_listed("a 1 b 2 c", keys) == "c 2 b 1 a"
+}
+
 data NoKey { item: Text }
 
 test "a sort whose key fails stops there and changes nothing" {

@@ -71,3 +71,9 @@ test "joints are asked for from left to right, and a failure of any changes noth
 
   expect show(words) == six and maker.requested == wanted[..at + 1]
 }
+
+test "equal items go by their positions" {
+  alike = "a 1 a 2 a 3 a 4 a 5 a"
+  expect swapped(alike, 1, 4, :keep_left) == "a 1 a 5 a 3 a 4 a 2 a"
+  expect swapped(alike, 1, 4, :make_new) == "a (aa) a (aa) a 3 a (aa) a (aa) a / 1 2 4 5"
+}
