@@ -15,7 +15,7 @@ pub fn Sequence.filter<Item: Owned, Joint: Owned, E>(
   }
 
   order = passing_positions(@items.map(keeps))
-  @reorder(order, policy, make)
+  @apply_order(order, policy, make)
 }
 
 fn passing_positions(answers: [Bool]) -> List<Int> {

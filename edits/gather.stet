@@ -40,7 +40,7 @@ fn gather_joints<Joint: Owned>(
     }
   }
 
-  claim identical(result.1, picked(old joints, at => plan.places.get(at) is some(none)))
+  claim identical(result.1, picked(old joints, at => plan.destinations.get(at) is some(none)))
   claim policy is :merge(_) or is_permutation(result.0 + result.1, old joints + present(old made))
 
   var pool = into_pool(joints), gathered = List<Joint>()
@@ -57,7 +57,7 @@ fn gather_joints<Joint: Owned>(
     }
 
     invariant every at, entry in pool {
-      (entry is none) == (plan.places[at] is some(used) and used < place)
+      (entry is none) == (plan.destinations[at] is some(used) and used < place)
     }
 
     invariant every i in place..made.size { identical(made[i], (old made)[i]) }
@@ -71,7 +71,7 @@ fn gather_joints<Joint: Owned>(
     gathered.push(joint)
   }
 
-  proof what_is_present(pool, old joints, at => plan.places.get(at) is some(none))
+  proof what_is_present(pool, old joints, at => plan.destinations.get(at) is some(none))
   (gathered, leftovers(pool))
 }
 
@@ -170,7 +170,7 @@ spec fn Plan.is_ready<Joint: Owned>(
   made: [Joint?],
   policy: Policy<Joint>,
 ) -> Bool {
-  joints.size == @places.size
+  joints.size == @destinations.size
     and made.size == @origins.size
     and every place, origin in @origins { (origin is :new) == (made[place] is not none) }
     and (policy is :merge(_) or every origin in @origins { origin is not :merged(_, _) })

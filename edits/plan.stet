@@ -8,19 +8,19 @@ part of jointed
 // Where a place's joint comes from: one old joint, a range of them, or `make`.
 type Origin = kept(Int) | merged(Int, Int) | new
 
-// `origins` has an entry for each place, which is `:new` until a step fills it. `places` says where
-// each old joint goes, and is none while it's unused.
-type Plan { origins: List<Origin>, places: List<Int?> }
+// `origins` has an entry for each place, which is `:new` until a step fills it. `destinations` has
+// one for each old joint: the place that it goes to, or none while it's unused.
+type Plan { origins: List<Origin>, destinations: List<Int?> }
   // The two lists agree, so no joint goes to two places.
   claim every place, origin in @origins {
     match origin {
-      :kept(at) => 0 <= at < @places.size and @places[at] == place
-      :merged(start, end) => 0 <= start < end <= @places.size
-        and every at in start..end { @places[at] == place }
+      :kept(at) => 0 <= at < @destinations.size and @destinations[at] == place
+      :merged(start, end) => 0 <= start < end <= @destinations.size
+        and every at in start..end { @destinations[at] == place }
       :new => true
     }
   }
-  claim every at, entry in @places {
+  claim every at, entry in @destinations {
     if entry is some(place) { 0 <= place < @origins.size and @origins[place].includes(at) }
   }
 
@@ -43,8 +43,8 @@ fn is_in_range(order: [Int], item_count: Size) -> Bool { order.all(at => 0 <= at
 
 // Whether the plan has a place for each joint that the order needs.
 fn Plan.fits(self, order: [Int], item_count: Size) -> Bool {
-  item_count - 1 <= @places.size <= item_count
-    and @origins.size == max(order.size - Int(@places.size < item_count), 0)
+  item_count - 1 <= @destinations.size <= item_count
+    and @origins.size == max(order.size - Int(@destinations.size < item_count), 0)
 }
 
 // Takes the first four of the steps in README.md. The places that they leave empty stay `:new`.
@@ -57,7 +57,7 @@ fn plan_joints<Joint: Owned>(
   require item_count - 1 <= joint_count <= item_count, is_in_range(order, item_count)
   proved require is_valid_order(order, item_count)
 
-  claim result.places.size == joint_count and result.fits(order, item_count)
+  claim result.destinations.size == joint_count and result.fits(order, item_count)
   claim policy is :merge(_) or every origin in result.origins { origin is not :merged(_, _) }
   claim every place, origin in result.origins {
     first_choice = chosen_origin(order, item_count, joint_count, policy, place)
@@ -68,7 +68,7 @@ fn plan_joints<Joint: Owned>(
   claim every place, origin in result.origins {
     if policy is not :make_new
         and chosen_origin(order, item_count, joint_count, policy, place) is :new {
-      origin is not :merged(_, _) and every at, entry in result.places {
+      origin is not :merged(_, _) and every at, entry in result.destinations {
         (origin is :kept(spare) and spare <= at)
           or (entry is some(other)
             and (other < place
@@ -80,7 +80,7 @@ fn plan_joints<Joint: Owned>(
   place_count = if order.is_empty() { 0 } else { order.size - (item_count - joint_count) }
   var plan = Plan {
     origins: List.filled(place_count, :new),
-    places: List.filled(joint_count, none),
+    destinations: List.filled(joint_count, none),
   }
 
   plan.keep_between_neighbors(order, item_count)
@@ -110,7 +110,7 @@ fn Plan.keep_between_neighbors(edit self, order: [Int], item_count: Size) {
   proved require is_valid_order(order, item_count)
   proved require every origin in @origins { origin is :new }
 
-  claim @origins.size == old @origins.size and @places.size == old @places.size
+  claim @origins.size == old @origins.size and @destinations.size == old @destinations.size
   claim every place, origin in @origins {
     origin == spanning_origin(order, item_count, place, false)
   }
@@ -128,7 +128,7 @@ fn Plan.merge_across_removed(edit self, order: [Int], item_count: Size) {
     origin == spanning_origin(order, item_count, place, false)
   }
 
-  claim @origins.size == old @origins.size and @places.size == old @places.size
+  claim @origins.size == old @origins.size and @destinations.size == old @destinations.size
   claim every place, origin in @origins {
     origin == spanning_origin(order, item_count, place, true)
   }
@@ -156,7 +156,7 @@ fn Plan.keep_from_side(edit self, order: [Int], item_count: Size, from_right: Bo
   require is_in_range(order, item_count), @fits(order, item_count)
   proved require is_valid_order(order, item_count)
 
-  claim @origins.size == old @origins.size and @places.size == old @places.size
+  claim @origins.size == old @origins.size and @destinations.size == old @destinations.size
   claim every place, origin in @origins {
     origin == (old self).offered(place, side_joint(order, item_count, place, from_right))
   }
@@ -164,43 +164,43 @@ fn Plan.keep_from_side(edit self, order: [Int], item_count: Size, from_right: Bo
   for place in 0..@origins.size {
     (left, right) = sides(order, item_count, place)
     at = if from_right { right - 1 } else { left }
-    if @origins[place] is :new and 0 <= at < @places.size and @places[at] is none {
+    if @origins[place] is :new and 0 <= at < @destinations.size and @destinations[at] is none {
       @keep(place, at)
     }
   }
 }
 
 fn Plan.use_spares(edit self) {
-  claim @origins.size == old @origins.size and @places.size == old @places.size
+  claim @origins.size == old @origins.size and @destinations.size == old @destinations.size
   claim every place in 0..@origins.size { @has_first_spare(old self, place) }
 
   var spare = 0
   for place in 0..@origins.size {
     // No joint before `spare` is left, so the search never has to go back.
-    invariant 0 <= spare <= @places.size and @is_used_up(old self, spare, place)
+    invariant 0 <= spare <= @destinations.size and @is_used_up(old self, spare, place)
 
     if @origins[place] is not :new { continue }
-    while spare < @places.size and @places[spare] is not none { spare += 1 }
+    while spare < @destinations.size and @destinations[spare] is not none { spare += 1 }
 
-    if spare == @places.size { return }
+    if spare == @destinations.size { return }
     @keep(place, spare)
   }
 }
 
 fn Plan.keep(edit self, place: Int, at: Int) {
-  require 0 <= place < @origins.size, 0 <= at < @places.size
-  proved require @origins[place] is :new, @places[at] is none
+  require 0 <= place < @origins.size, 0 <= at < @destinations.size
+  proved require @origins[place] is :new, @destinations[at] is none
 
   @origins[place] = :kept(at)
-  @places[at] = place
+  @destinations[at] = place
 }
 
 fn Plan.merge(edit self, place: Int, start: Int, end: Int) {
-  require 0 <= place < @origins.size, 0 <= start < end <= @places.size
-  proved require @origins[place] is :new, every at in start..end { @places[at] is none }
+  require 0 <= place < @origins.size, 0 <= start < end <= @destinations.size
+  proved require @origins[place] is :new, every at in start..end { @destinations[at] is none }
 
   @origins[place] = :merged(start, end)
-  @places[start..end].fill(place)
+  @destinations[start..end].fill(place)
 }
 
 // What the first two steps give a place: the joints that lay between its items, if any.
@@ -252,7 +252,7 @@ spec fn side_joint(order: [Int], item_count: Size, place: Int, from_right: Bool)
 spec fn Plan.offered(self, place: Int, at: Int) -> Origin {
   require 0 <= place < @origins.size
 
-  if @origins[place] is :new and 0 <= at < @places.size and @places[at] is none {
+  if @origins[place] is :new and 0 <= at < @destinations.size and @destinations[at] is none {
     :kept(at)
   } else {
     @origins[place]
@@ -268,13 +268,13 @@ spec fn Plan.has_first_spare(self, before: Plan, place: Int) -> Bool {
   match @origins[place] {
     :kept(spare) => @is_used_up(before, spare, place)
     :merged(_, _) => false
-    :new => @is_used_up(before, @places.size, place)
+    :new => @is_used_up(before, @destinations.size, place)
   }
 }
 
 // Whether each joint up to `end` goes to the left of `place`, or to one that `before` had filled.
 spec fn Plan.is_used_up(self, before: Plan, end: Int, place: Int) -> Bool {
-  every at, entry in @places {
+  every at, entry in @destinations {
     at >= end
       or (entry is some(other) and (other < place or before.origins.get(other) is not some(:new)))
   }

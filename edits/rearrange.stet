@@ -29,7 +29,7 @@ pub fn Sequence.rearrange<Item: Owned, Joint: Owned, E>(
   claim if succeeds { @is_rearranged(old self, order, policy, result.0, result.1) }
 
   check_order(order, @items.size)
-  @reorder(order, policy, make)
+  @apply_order(order, policy, make)
 }
 
 fn check_order(order: [Int], item_count: Size) fails BadPosition {
@@ -47,8 +47,8 @@ fn check_order(order: [Int], item_count: Size) fails BadPosition {
   }
 }
 
-// Does what `rearrange` does, for an order that's known to be valid.
-fn Sequence.reorder<Item: Owned, Joint: Owned, E>(
+// Puts the items in a valid order, and returns the removed items and the discarded joints.
+fn Sequence.apply_order<Item: Owned, Joint: Owned, E>(
   edit self,
   order: [Int],
   policy: Policy<Joint>,
@@ -184,7 +184,7 @@ spec fn Sequence.follows(
       }
     }
     and request.calls.size == plan.origins.count(origin => origin is :new)
-    and identical(discarded, picked(before, at => plan.places.get(at) is some(none)))
+    and identical(discarded, picked(before, at => plan.destinations.get(at) is some(none)))
 }
 
 // Whether the joints in `made` are just those that were asked for, each with its place's items.

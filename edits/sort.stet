@@ -15,7 +15,7 @@ pub fn Sequence.sort_by<Item: Owned, Joint: Owned, K: Ordered, E>(
   }
 
   order = sorted_positions(@items.map(key))
-  @reorder(order, policy, make).1
+  @apply_order(order, policy, make).1
 }
 
 fn sorted_positions<K: Ordered>(keys: [K]) -> List<Int> {
