@@ -4,7 +4,9 @@
 pub module
 
 part edits/policy, edits/insert, edits/remove, edits/ends, edits/reverse, edits/move, edits/swap
-part edits/plan, edits/gather, edits/rearrange, edits/filter, edits/sort
+part edits/filter, edits/sort, edits/rearrange
+part ordering/apply, ordering/order, ordering/plan, ordering/choose, ordering/request
+part ordering/carry_out, ordering/pool
 
 // The package's only `panic` is in `ruled_out`, which is proved never to be called.
 // `must not panic` would also cover its callers' `make`.
@@ -126,4 +128,12 @@ pub fn Sequence.set_trailing(edit self, take joint: Joint) -> Joint? fails NoIte
   replaced = @remove_trailing()
   @joints.push(joint)
   replaced
+}
+
+// Stands in for `never` where it takes claims to show that a line isn't reached. Each caller still
+// has to prove that. But this isn't generic, so it leaves no guard for a user's build to refuse.
+fn ruled_out() -> never {
+  proved require false
+
+  panic("jointed reached a line that its proofs rule out")
 }

@@ -1,51 +1,6 @@
-// Chooses the joints for items that are put in a new order. It works on positions alone, so nothing
-// has to be copied or changed until every new joint has been made.
-//
-// An `order` lists the items' old positions. A `place` is the position of a joint in the result.
+// Chooses the joints for items that are put in a new order, by the policy.
 
 part of jointed
-
-// Where a place's joint comes from: one old joint, a range of them, or `make`.
-type Origin = kept(Int) | merged(Int, Int) | new
-
-// `origins` has an entry for each place, which is `:new` until a step fills it. `destinations` has
-// one for each old joint: the place that it goes to, or none while it's unused.
-type Plan { origins: List<Origin>, destinations: List<Int?> }
-  // The two lists agree, so no joint goes to two places.
-  claim every place, origin in @origins {
-    match origin {
-      :kept(at) => 0 <= at < @destinations.size and @destinations[at] == place
-      :merged(start, end) => 0 <= start < end <= @destinations.size
-        and every at in start..end { @destinations[at] == place }
-      :new => true
-    }
-  }
-  claim every at, entry in @destinations {
-    if entry is some(place) { 0 <= place < @origins.size and @origins[place].includes(at) }
-  }
-
-spec fn Origin.includes(self, at: Int) -> Bool {
-  match self {
-    :kept(only) => at == only
-    :merged(start, end) => start <= at < end
-    :new => false
-  }
-}
-
-spec fn is_valid_order(order: [Int], item_count: Int) -> Bool {
-  every i, at in order {
-    0 <= at < item_count and every j in 0..i { order[j] != at }
-  }
-}
-
-// The part of `is_valid_order` that `stet check` can follow, and all that the guards need.
-fn is_in_range(order: [Int], item_count: Size) -> Bool { order.all(at => 0 <= at < item_count) }
-
-// Whether the plan has a place for each joint that the order needs.
-fn Plan.fits(self, order: [Int], item_count: Size) -> Bool {
-  item_count - 1 <= @destinations.size <= item_count
-    and @origins.size == max(order.size - Int(@destinations.size < item_count), 0)
-}
 
 // Takes the first four of the steps in README.md. The places that they leave empty stay `:new`.
 fn plan_joints<Joint: Owned>(
@@ -95,14 +50,6 @@ fn plan_joints<Joint: Owned>(
   }
 
   plan
-}
-
-// The old positions of the items on each side of a place. A trailing joint leads to one more item,
-// which never moves.
-fn sides(order: [Int], item_count: Size, place: Int) -> (Int, Int) {
-  require 0 <= place < order.size
-
-  (order[place], order.get(place + 1) else item_count)
 }
 
 fn Plan.keep_between_neighbors(edit self, order: [Int], item_count: Size) {
@@ -185,22 +132,6 @@ fn Plan.use_spares(edit self) {
     if spare == @destinations.size { return }
     @keep(place, spare)
   }
-}
-
-fn Plan.keep(edit self, place: Int, at: Int) {
-  require 0 <= place < @origins.size, 0 <= at < @destinations.size
-  proved require @origins[place] is :new, @destinations[at] is none
-
-  @origins[place] = :kept(at)
-  @destinations[at] = place
-}
-
-fn Plan.merge(edit self, place: Int, start: Int, end: Int) {
-  require 0 <= place < @origins.size, 0 <= start < end <= @destinations.size
-  proved require @origins[place] is :new, every at in start..end { @destinations[at] is none }
-
-  @origins[place] = :merged(start, end)
-  @destinations[start..end].fill(place)
 }
 
 // What the first two steps give a place: the joints that lay between its items, if any.
