@@ -10,12 +10,12 @@ pub fn Sequence.filter<Item: Owned, Joint: Owned, E>(
 ) -> (List<Item>, List<Joint>) fails E {
   claim if fails { identical(self, old self) }
   claim if succeeds {
-    last passing_positions returned order
-      and @is_rearranged(old self, order, policy, result.0, result.1)
+    last passing_positions returned found
+      and @is_rearranged(old self, found, policy, result.0, result.1)
   }
 
-  order = passing_positions(@items.map(keeps))
-  @apply_order(order, policy, make)
+  positions = passing_positions(@items.map(keeps))
+  @apply_order(Order(positions, @items.size), policy, make)
 }
 
 fn passing_positions(answers: [Bool]) -> List<Int> {

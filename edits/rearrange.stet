@@ -29,7 +29,7 @@ pub fn Sequence.rearrange<Item: Owned, Joint: Owned, E>(
   claim if succeeds { @is_rearranged(old self, order, policy, result.0, result.1) }
 
   check_order(order, @items.size)
-  @apply_order(order, policy, make)
+  @apply_order(Order(order, @items.size), policy, make)
 }
 
 fn check_order(order: [Int], item_count: Size) fails BadPosition {

@@ -11,11 +11,11 @@ pub fn Sequence.sort_by<Item: Owned, Joint: Owned, K: Ordered, E>(
 ) -> List<Joint> fails E {
   claim if fails { identical(self, old self) }
   claim if succeeds {
-    last sorted_positions returned order and @is_rearranged(old self, order, policy, [], result)
+    last sorted_positions returned found and @is_rearranged(old self, found, policy, [], result)
   }
 
-  order = sorted_positions(@items.map(key))
-  @apply_order(order, policy, make).1
+  positions = sorted_positions(@items.map(key))
+  @apply_order(Order(positions, @items.size), policy, make).1
 }
 
 fn sorted_positions<K: Ordered>(keys: [K]) -> List<Int> {

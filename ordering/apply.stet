@@ -9,16 +9,18 @@ part of jointed
 // Puts the items in a valid order, and returns the removed items and the discarded joints.
 fn Sequence.apply_order<Item: Owned, Joint: Owned, E>(
   edit self,
-  order: [Int],
+  order: Order,
   policy: Policy<Joint>,
   make: fn(Item, read Item?) -> Joint fails E,
 ) -> (List<Item>, List<Joint>) fails E {
-  require is_in_range(order, @items.size)
-  proved require is_valid_order(order, @items.size)
+  require order.item_count == @items.size
 
   claim fails == (request failed)
   claim if fails { identical(self, old self) }
-  claim if succeeds { @is_rearranged(old self, order, policy, result.0, result.1) }
+  claim if succeeds {
+    @is_rearranged(old self, order.positions, policy, result.0, result.1)
+  }
+
   claim if succeeds and policy is not :merge(_) {
     @joints.size + result.1.size == old @joints.size + request.calls.size
       and every joint in old @joints + @joints + result.1 {
@@ -27,29 +29,29 @@ fn Sequence.apply_order<Item: Owned, Joint: Owned, E>(
       }
   }
 
-  plan = plan_joints(order, @items.size, @joints.size, policy)
+  plan = plan_joints(order, @joints.size, policy)
   made = @request_planned(order, plan, make)
   prove every joint in present(made) {
     any request<Item, Joint> returned answer { identical(answer, joint) }
   }
 
-  @carry_out(order, plan, made, policy)
+  @carry_out(order.positions, plan, made, policy)
 }
 
 // All that `rearrange` does when it succeeds. A filter and a sort claim the same, of their orders.
 spec fn Sequence.is_rearranged(
   self,
   before: Sequence<Item, Joint>,
-  order: [Int],
+  positions: [Int],
   policy: Policy<Joint>,
   removed: [Item],
   discarded: [Joint],
 ) -> Bool {
-  is_valid_order(order, before.items.size)
-    and is_gathered(before.items, order, @items, removed)
+  is_valid_order(positions, before.items.size)
+    and is_gathered(before.items, positions, @items, removed)
     and @has_trailing() == (before.has_trailing() and @items.size > 0)
     and @follows(
-      plan_joints(order, before.items.size, before.joints.size, policy),
+      plan_joints(Order(positions, before.items.size), before.joints.size, policy),
       before.joints,
       policy,
       discarded,

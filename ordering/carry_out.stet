@@ -2,44 +2,45 @@
 
 part of jointed
 
-// Returns the removed items and the discarded joints.
+// Returns the removed items and the discarded joints. It takes just the order's positions, since
+// reading them through an `Order` is a little slower.
 fn Sequence.carry_out(
   edit self,
-  order: [Int],
+  positions: [Int],
   plan: Plan,
   take made: List<Joint?>,
   policy: Policy<Joint>,
 ) -> (List<Item>, List<Joint>) {
-  require is_in_range(order, @items.size), plan.fits(order, @items.size)
-  proved require is_valid_order(order, @items.size)
+  require positions.size - 1 <= plan.origins.size <= positions.size
+  proved require is_valid_order(positions, @items.size)
   proved require plan.is_ready(@joints, made, policy)
 
   claim policy is :merge(_) or is_permutation(@joints + result.1, old @joints + present(old made))
 
   Sequence { items: old_items, joints: old_joints } = replace(edit self, Sequence.new())
-  (items, removed) = gather_items(old_items, order)
+  (items, removed) = gather_items(old_items, positions)
   (joints, discarded) = gather_joints(old_joints, made, plan, policy)
   self = Sequence { items, joints }
   (removed, discarded)
 }
 
-// Returns the items that `order` lists, and the rest.
-fn gather_items<Item: Owned>(take items: List<Item>, order: [Int]) -> (List<Item>, List<Item>) {
-  proved require is_valid_order(order, items.size)
+// Returns the items that `positions` lists, and the rest.
+fn gather_items<Item: Owned>(take items: List<Item>, positions: [Int]) -> (List<Item>, List<Item>) {
+  proved require is_valid_order(positions, items.size)
 
-  claim result.0.size == order.size
-  claim is_gathered(old items, order, result.0, result.1)
+  claim result.0.size == positions.size
+  claim is_gathered(old items, positions, result.0, result.1)
   claim is_permutation(result.0 + result.1, old items)
 
   var pool = into_pool(items), gathered = List<Item>()
-  for done, at in order {
-    invariant every i, entry in pool { (entry is none) == order[..done].has(i) }
+  for done, at in positions {
+    invariant every i, entry in pool { (entry is none) == positions[..done].has(i) }
     invariant is_permutation(gathered + present(pool), old items)
 
     gathered.push(take_from(edit pool, at))
   }
 
-  proof what_is_present(pool, old items, at => not order.has(at))
+  proof what_is_present(pool, old items, at => not positions.has(at))
   (gathered, leftovers(pool))
 }
 
@@ -125,14 +126,15 @@ fn take_merged<Joint: Owned>(
   joint
 }
 
-// Whether `after` has the items that `order` lists, and `removed` has the rest in their old order.
+// Whether `after` has the items that `positions` lists, and `removed` has the rest in their old
+// order.
 spec fn is_gathered<Item: Owned>(
   before: [Item],
-  order: [Int],
+  positions: [Int],
   after: [Item],
   removed: [Item],
 ) -> Bool {
-  after.size == order.size
-    and every i, at in order { 0 <= at < before.size and identical(after[i], before[at]) }
-    and identical(removed, picked(before, at => not order.has(at)))
+  after.size == positions.size
+    and every i, at in positions { 0 <= at < before.size and identical(after[i], before[at]) }
+    and identical(removed, picked(before, at => not positions.has(at)))
 }

@@ -3,47 +3,44 @@
 part of jointed
 
 // Takes the first four of the steps in README.md. The places that they leave empty stay `:new`.
-fn plan_joints<Joint: Owned>(
-  order: [Int],
-  item_count: Size,
-  joint_count: Size,
-  policy: Policy<Joint>,
-) -> Plan {
-  require item_count - 1 <= joint_count <= item_count, is_in_range(order, item_count)
-  proved require is_valid_order(order, item_count)
+fn plan_joints<Joint: Owned>(order: Order, joint_count: Size, policy: Policy<Joint>) -> Plan {
+  require order.item_count - 1 <= joint_count <= order.item_count
 
-  claim result.destinations.size == joint_count and result.fits(order, item_count)
+  claim result.destinations.size == joint_count and result.fits(order)
   claim policy is :merge(_) or every origin in result.origins { origin is not :merged(_, _) }
   claim every place, origin in result.origins {
-    first_choice = chosen_origin(order, item_count, joint_count, policy, place)
+    first_choice = chosen_origin(order, joint_count, policy, place)
     if first_choice is not :new or policy is :make_new { origin == first_choice }
   }
 
   // Any other place gets the first joint that's left by those steps and by the places before it.
   claim every place, origin in result.origins {
-    if policy is not :make_new
-        and chosen_origin(order, item_count, joint_count, policy, place) is :new {
+    if policy is not :make_new and chosen_origin(order, joint_count, policy, place) is :new {
       origin is not :merged(_, _) and every at, entry in result.destinations {
         (origin is :kept(spare) and spare <= at)
           or (entry is some(other)
-            and (other < place
-              or chosen_origin(order, item_count, joint_count, policy, other) is not :new))
+            and (other < place or chosen_origin(order, joint_count, policy, other) is not :new))
       }
     }
   }
 
-  place_count = if order.is_empty() { 0 } else { order.size - (item_count - joint_count) }
+  place_count = if order.positions.is_empty() {
+    0
+  } else {
+    order.positions.size - (order.item_count - joint_count)
+  }
+
   var plan = Plan {
     origins: List.filled(place_count, :new),
     destinations: List.filled(joint_count, none),
   }
 
-  plan.keep_between_neighbors(order, item_count)
-  if policy is :merge(_) { plan.merge_across_removed(order, item_count) }
+  plan.keep_between_neighbors(order)
+  if policy is :merge(_) { plan.merge_across_removed(order) }
   if policy is not :make_new {
-    plan.keep_from_side(order, item_count, from_right: policy is :keep_right)
+    plan.keep_from_side(order, from_right: policy is :keep_right)
     prove every place, origin in plan.origins {
-      origin == chosen_origin(order, item_count, joint_count, policy, place)
+      origin == chosen_origin(order, joint_count, policy, place)
     }
 
     plan.use_spares()
@@ -52,43 +49,35 @@ fn plan_joints<Joint: Owned>(
   plan
 }
 
-fn Plan.keep_between_neighbors(edit self, order: [Int], item_count: Size) {
-  require is_in_range(order, item_count), @fits(order, item_count)
-  proved require is_valid_order(order, item_count)
+fn Plan.keep_between_neighbors(edit self, order: Order) {
+  require @fits(order)
   proved require every origin in @origins { origin is :new }
 
   claim @origins.size == old @origins.size and @destinations.size == old @destinations.size
-  claim every place, origin in @origins {
-    origin == spanning_origin(order, item_count, place, false)
-  }
+  claim every place, origin in @origins { origin == spanning_origin(order, place, false) }
 
   for place in 0..@origins.size {
-    (left, right) = sides(order, item_count, place)
+    (left, right) = order.sides(place)
     if (left - right).abs() == 1 { @keep(place, min(left, right)) }
   }
 }
 
-fn Plan.merge_across_removed(edit self, order: [Int], item_count: Size) {
-  require is_in_range(order, item_count), @fits(order, item_count)
-  proved require is_valid_order(order, item_count)
-  proved require every place, origin in @origins {
-    origin == spanning_origin(order, item_count, place, false)
-  }
+fn Plan.merge_across_removed(edit self, order: Order) {
+  require @fits(order)
+  proved require every place, origin in @origins { origin == spanning_origin(order, place, false) }
 
   claim @origins.size == old @origins.size and @destinations.size == old @destinations.size
-  claim every place, origin in @origins {
-    origin == spanning_origin(order, item_count, place, true)
-  }
+  claim every place, origin in @origins { origin == spanning_origin(order, place, true) }
 
-  var stays = List.filled(item_count, false)
-  for i, at in order {
-    invariant every other in 0..item_count { stays[other] == order[..i].has(other) }
+  var stays = List.filled(order.item_count, false)
+  for i, at in order.positions {
+    invariant every other in 0..order.item_count { stays[other] == order.positions[..i].has(other) }
 
     stays[at] = true
   }
 
   for place in 0..@origins.size {
-    (left, right) = sides(order, item_count, place)
+    (left, right) = order.sides(place)
     (start, end) = (min(left, right), max(left, right))
     prove if end - start > 1 {
       is_gap(order, start, end) == not stays[start + 1..end].has(true)
@@ -99,17 +88,16 @@ fn Plan.merge_across_removed(edit self, order: [Int], item_count: Size) {
   }
 }
 
-fn Plan.keep_from_side(edit self, order: [Int], item_count: Size, from_right: Bool) {
-  require is_in_range(order, item_count), @fits(order, item_count)
-  proved require is_valid_order(order, item_count)
+fn Plan.keep_from_side(edit self, order: Order, from_right: Bool) {
+  require @fits(order)
 
   claim @origins.size == old @origins.size and @destinations.size == old @destinations.size
   claim every place, origin in @origins {
-    origin == (old self).offered(place, side_joint(order, item_count, place, from_right))
+    origin == (old self).offered(place, side_joint(order, place, from_right))
   }
 
   for place in 0..@origins.size {
-    (left, right) = sides(order, item_count, place)
+    (left, right) = order.sides(place)
     at = if from_right { right - 1 } else { left }
     if @origins[place] is :new and 0 <= at < @destinations.size and @destinations[at] is none {
       @keep(place, at)
@@ -135,8 +123,11 @@ fn Plan.use_spares(edit self) {
 }
 
 // What the first two steps give a place: the joints that lay between its items, if any.
-spec fn spanning_origin(order: [Int], item_count: Size, place: Int, merges: Bool) -> Origin {
-  (left, right) = (order.get(place) else item_count, order.get(place + 1) else item_count)
+spec fn spanning_origin(order: Order, place: Int, merges: Bool) -> Origin {
+  (left, right) = (
+    order.positions.get(place) else order.item_count,
+    order.positions.get(place + 1) else order.item_count,
+  )
   (start, end) = (min(left, right), max(left, right))
   if end - start == 1 {
     :kept(start)
@@ -148,34 +139,34 @@ spec fn spanning_origin(order: [Int], item_count: Size, place: Int, merges: Bool
 }
 
 // Whether all the items between two positions are removed.
-spec fn is_gap(order: [Int], start: Int, end: Int) -> Bool {
-  every at in order { at <= start or at >= end }
+spec fn is_gap(order: Order, start: Int, end: Int) -> Bool {
+  every at in order.positions { at <= start or at >= end }
 }
 
 // What the first three steps give a place.
 spec fn chosen_origin<Joint: Owned>(
-  order: [Int],
-  item_count: Size,
+  order: Order,
   joint_count: Size,
   policy: Policy<Joint>,
   place: Int,
 ) -> Origin {
   merges = policy is :merge(_)
-  spanning = spanning_origin(order, item_count, place, merges)
-  at = side_joint(order, item_count, place, policy is :keep_right)
-  is_unused = 0 <= at < joint_count and every other in 0..order.size - (item_count - joint_count) {
-    not spanning_origin(order, item_count, other, merges).includes(at)
-  }
+  spanning = spanning_origin(order, place, merges)
+  at = side_joint(order, place, policy is :keep_right)
+  is_unused = 0 <= at < joint_count
+    and every other in 0..order.positions.size - (order.item_count - joint_count) {
+      not spanning_origin(order, other, merges).includes(at)
+    }
 
   if spanning is :new and policy is not :make_new and is_unused { :kept(at) } else { spanning }
 }
 
 // The joint that preceded a place's right item, or followed its left one.
-spec fn side_joint(order: [Int], item_count: Size, place: Int, from_right: Bool) -> Int {
+spec fn side_joint(order: Order, place: Int, from_right: Bool) -> Int {
   if from_right {
-    (order.get(place + 1) else item_count) - 1
+    (order.positions.get(place + 1) else order.item_count) - 1
   } else {
-    order.get(place) else item_count
+    order.positions.get(place) else order.item_count
   }
 }
 

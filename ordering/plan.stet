@@ -23,9 +23,9 @@ type Plan { origins: List<Origin>, destinations: List<Int?> }
   }
 
 // Whether the plan has a place for each joint that the order needs.
-fn Plan.fits(self, order: [Int], item_count: Size) -> Bool {
-  item_count - 1 <= @destinations.size <= item_count
-    and @origins.size == max(order.size - Int(@destinations.size < item_count), 0)
+fn Plan.fits(self, order: Order) -> Bool {
+  order.item_count - 1 <= @destinations.size <= order.item_count
+    and @origins.size == max(order.positions.size - Int(@destinations.size < order.item_count), 0)
 }
 
 fn Plan.keep(edit self, place: Int, at: Int) {
