@@ -8,13 +8,22 @@ part edits/filter, edits/sort, edits/rearrange
 part ordering/apply, ordering/order, ordering/plan, ordering/choose, ordering/request
 part ordering/carry_out, ordering/pool
 
-// The package's only `panic` is in `ruled_out`, which is proved never to be called.
-// `must not panic` would also cover its callers' `make`.
+// The next line has the compiler prove every guard in the package, such as the test that an index
+// is in range. `must not panic` would go too far, since it would also cover a caller's `make`.
 //
-// A user's build proves these guards again for the user's types, and a public library's does that
-// without claims. So `stet check` mustn't leave any to `stet prove`: give it a plain `require` or a
-// short claim, or else call `ruled_out`.
+// A user's build proves the guards again for the user's own types, and a public library's does so
+// without `stet prove`. So `stet check` has to prove each one by itself, or users can't release.
+// Give it what it lacks in a plain `require`, a `where` or a short claim, or else call `ruled_out`.
 must only panic explicitly
+
+// Stands in for `never` on a line that only `stet prove` can show isn't reached. `never` would
+// leave a guard there. This is an explicit panic, the package's only one, and is proved never to be
+// called.
+fn ruled_out() -> never {
+  proved require false
+
+  panic("jointed reached a line that its proofs rule out")
+}
 
 // `joints[i]` follows `items[i]`. If the last item has a joint, that's the trailing joint.
 pub type Sequence<Item: Owned, Joint: Owned> {
@@ -128,12 +137,4 @@ pub fn Sequence.set_trailing(edit self, take joint: Joint) -> Joint? fails NoIte
   replaced = @remove_trailing()
   @joints.push(joint)
   replaced
-}
-
-// Stands in for `never` where it takes claims to show that a line isn't reached. Each caller still
-// has to prove that. But this isn't generic, so it leaves no guard for a user's build to refuse.
-fn ruled_out() -> never {
-  proved require false
-
-  panic("jointed reached a line that its proofs rule out")
 }

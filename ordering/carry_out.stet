@@ -97,6 +97,7 @@ fn gather_joints<Joint: Owned>(
   (gathered, leftovers(pool))
 }
 
+// Takes the joints at `start..end` out of the pool, and merges them into one.
 fn take_merged<Joint: Owned>(
   edit pool: List<Joint?>,
   start: Int,
@@ -106,8 +107,7 @@ fn take_merged<Joint: Owned>(
   proved require policy is :merge(_)
   proved require 0 <= start < end <= pool.size, every at in start..end { pool[at] is not none }
 
-  // `joints` is what the pool began with. A `ProofOnly` parameter wouldn't do, since the Texts or
-  // Lists in one may be too long to merge.
+  // Whatever joints the pool began with, the result is what `start..end` of those merge into.
   claim every joints: List<Joint> {
     if is_pool_of(old pool, joints) {
       identical(merge_of(joints, start, end, policy), some(result))

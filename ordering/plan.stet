@@ -93,6 +93,9 @@ spec fn merge_of<Joint: Owned>(
   :merge(combine) = policy else return none
   if end - start == 1 { return some(joints[start]) }
   earlier = try merge_of(joints, start, end - 1, policy)
-  never_returns = if combine(earlier, joints[end - 1]) returns _ { false }
-  if never_returns { none } else { some(combine(earlier, joints[end - 1])) }
+  next = joints[end - 1]
+
+  // A user's merge may panic or run forever, so a proof can only use its result where it has one.
+  if combine(earlier, next) returns merged { return some(merged) }
+  none
 }
