@@ -3,8 +3,8 @@
 
 pub module
 
-part edits/policy, edits/insert, edits/remove, edits/ends, edits/reverse, edits/move, edits/swap
-part edits/filter, edits/sort, edits/rearrange
+part edits/policy, edits/shared, edits/insert, edits/remove, edits/ends, edits/reverse, edits/move
+part edits/swap, edits/filter, edits/sort, edits/rearrange
 part ordering/apply, ordering/order, ordering/plan, ordering/choose, ordering/request
 part ordering/carry_out, ordering/pool
 

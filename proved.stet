@@ -259,7 +259,18 @@ pub fn move_range(
   }
 
   prove if policy is :keep_left | :keep_right { maker.made.is_empty() }
-  prove if policy is :make_new { maker.made.size == discarded.size }
+  prove if policy is :make_new and start < end and to != start {
+    (joints, low, high) = (numbers.joints, places[0], places[3])
+    maker.made
+      == (if low >= 0 { [joints[low]] } else { [] })
+        + (if high < joints.size { [joints[high]] } else { [] })
+        + (if high - low > 2 {
+          [joints[places[if to > start { 1 } else { 2 }]]]
+        } else {
+          []
+        })
+  }
+
   prove if policy is :keep_left | :keep_right {
     is_permutation(numbers.joints + discarded, before + maker.made)
   }

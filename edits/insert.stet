@@ -153,13 +153,3 @@ fn Spares.unused(take self) -> List<Joint> {
   unused.append(as_list(@own))
   unused
 }
-
-fn as_list<Joint: Owned>(take joint: Joint?) -> List<Joint> {
-  // `stet check` can tell this from the body, except where a joint is a float.
-  claim result.size == Int(old joint is not none)
-
-  match take joint {
-    some(only) => [only]
-    none => []
-  }
-}

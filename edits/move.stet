@@ -127,6 +127,19 @@ pub fn Sequence.move_range<Item: Owned, Joint: Owned, E>(
     }
   }
 
+  // The joints that `:make_new` discards are just those that its new ones push out.
+  claim if succeeds and is_moved and policy is :make_new {
+    made = (if first_changed > 0 { [@joints[first_changed - 1]] } else { [] })
+      + (if last_changed < before.size { [@joints[last_changed]] } else { [] })
+      + (if is_beyond_swap {
+        [@joints[position_after_move(last_changed, start, end, to)]]
+      } else {
+        []
+      })
+
+    is_permutation(@joints + result, before + made)
+  }
+
   if start == end or to == start { return [] }
   low = min(start, to)
   middle = if to > start { end } else { start }
@@ -156,11 +169,12 @@ pub fn Sequence.move_range<Item: Owned, Joint: Owned, E>(
       @carry_following_joints(low, middle, high)
     }
     :make_new => {
-      (left, right) = @request_outer(low, high, first: middle, last: middle - 1, make)
+      left = @request_before(low, arriving: middle, make)
+      right = @request_after(high - 1, arriving: middle - 1, make)
       between = request(@items[high - 1], @items[low], make)
-      if take left is some(made) { discarded.push(replace(edit @joints[low - 1], made)) }
-      discarded.push(replace(edit @joints[middle - 1], between))
-      if take right is some(made) { discarded.push(replace(edit @joints[high - 1], made)) }
+      @renew(low - 1, left, edit discarded)
+      @renew(middle - 1, some(between), edit discarded)
+      @renew(high - 1, right, edit discarded)
       @carry_inner_joints(low, middle, high)
     }
   }

@@ -64,28 +64,13 @@ pub fn Sequence.reverse_range<Item: Owned, Joint: Owned, E>(
   if end - start < 2 { return [] }
   var discarded = List<Joint>()
   if policy is :make_new {
-    (left, right) = @request_outer(start, end, first: end - 1, last: start, make)
-    if take left is some(made) { discarded.push(replace(edit @joints[start - 1], made)) }
-    if take right is some(made) { discarded.push(replace(edit @joints[end - 1], made)) }
+    left = @request_before(start, arriving: end - 1, make)
+    right = @request_after(end - 1, arriving: start, make)
+    @renew(start - 1, left, edit discarded)
+    @renew(end - 1, right, edit discarded)
   }
 
   @items[start..end].reverse()
   @joints[start..end - 1].reverse()
   discarded
-}
-
-// Asks for a joint on each side of a run that has one, given the positions of the items that will
-// be its first and its last once it's reordered.
-inline fn Sequence.request_outer<Item: Owned, Joint: Owned, E>(
-  self,
-  start: Int,
-  end: Int,
-  first: Int,
-  last: Int,
-  make: fn(Item, read Item?) -> Joint fails E,
-) -> (Joint?, Joint?) fails E {
-  var left: Joint? = none, right: Joint? = none
-  if start > 0 { left = request(@items[start - 1], @items[first], make) }
-  if end <= @joints.size { right = request(@items[last], @items.get(end), make) }
-  (left, right)
 }

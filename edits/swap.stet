@@ -88,18 +88,14 @@ pub fn Sequence.swap<Item: Owned, Joint: Owned, E>(
     :keep_left | :merge(_) => if high < @joints.size { @joints.swap(low, high) }
     :keep_right => if low > 0 { @joints.swap(low - 1, high - 1) }
     :make_new => {
-      var before_low: Joint? = none, after_high: Joint? = none
-      if low > 0 { before_low = request(@items[low - 1], @items[high], make) }
+      before_low = @request_before(low, arriving: high, make)
       after_low = request(@items[high], @items[low + 1], make)
       before_high = request(@items[high - 1], @items[low], make)
-      if high < @joints.size {
-        after_high = request(@items[low], @items.get(high + 1), make)
-      }
-
-      if take before_low is some(made) { discarded.push(replace(edit @joints[low - 1], made)) }
-      discarded.push(replace(edit @joints[low], after_low))
-      discarded.push(replace(edit @joints[high - 1], before_high))
-      if take after_high is some(made) { discarded.push(replace(edit @joints[high], made)) }
+      after_high = @request_after(high, arriving: low, make)
+      @renew(low - 1, before_low, edit discarded)
+      @renew(low, some(after_low), edit discarded)
+      @renew(high - 1, some(before_high), edit discarded)
+      @renew(high, after_high, edit discarded)
     }
   }
 
