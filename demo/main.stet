@@ -87,7 +87,8 @@ fn edit_call() {
   )
 
   // A comment is about the argument before its comma, so commas are kept from the left. That
-  // wouldn't do for a move by one place, since two arguments that swap keep the comma between them.
+  // wouldn't do for a move by one place, since the two arguments would stay neighbors, and keep the
+  // comma between them.
   var dropped = arguments.move(0, 2, :keep_left, plain_comma)
   dropped += arguments.push("height", :keep_left, plain_comma)
   dropped += arguments.remove(0, :keep_left, plain_comma).1

@@ -4,7 +4,7 @@
 part of jointed
 
 // Moves the item at `at` so that its position is `to`, and returns the joints that were discarded.
-// If it only swaps with a neighbor, they keep the joint between them, so none is carried or merged.
+// If it only passes one neighbor, they keep the joint between them, so none is carried or merged.
 pub fn Sequence.move<Item: Owned, Joint: Owned, E>(
   edit self,
   at: Int,
@@ -25,7 +25,7 @@ pub fn Sequence.move<Item: Owned, Joint: Owned, E>(
 // Moves the items from `start` up to but not including `end` so that the first one's position is
 // `to`, and returns the joints that were discarded. `:keep_left` and `:keep_right` neither make nor
 // discard any. `:merge` merges the two that the run leaves behind, and so has to make one where it
-// lands. But if just two items swap, this does what `reverse_range` would.
+// lands. But if one item passes just one other, this does what `reverse_range` would.
 pub fn Sequence.move_range<Item: Owned, Joint: Owned, E>(
   edit self,
   start: Int,
@@ -38,8 +38,8 @@ pub fn Sequence.move_range<Item: Owned, Joint: Owned, E>(
   spec last_changed = max(end, to + end - start) - 1
   spec before = old @joints
   spec is_moved = start < end and to != start
-  spec is_beyond_swap = is_moved and last_changed - first_changed > 1
-  spec merges = is_beyond_swap and policy is :merge(_) and start > 0 and end <= before.size
+  spec shifts_three_or_more = is_moved and last_changed - first_changed > 1
+  spec merges = shifts_three_or_more and policy is :merge(_) and start > 0 and end <= before.size
 
   require 0 <= start <= end <= @items.size, 0 <= to <= @items.size - (end - start)
 
@@ -62,7 +62,7 @@ pub fn Sequence.move_range<Item: Owned, Joint: Owned, E>(
   }
 
   // Each item keeps the joint on the chosen side of it, if it still needs one there.
-  claim if succeeds and is_beyond_swap and policy is :keep_left | :merge(_) {
+  claim if succeeds and shifts_three_or_more and policy is :keep_left | :merge(_) {
     every i, joint in before {
       after = position_after_move(i, start, end, to)
       is_merged = merges and (i == start - 1 or i == end - 1)
@@ -70,7 +70,7 @@ pub fn Sequence.move_range<Item: Owned, Joint: Owned, E>(
     }
   }
 
-  claim if is_beyond_swap and policy is :keep_right {
+  claim if shifts_three_or_more and policy is :keep_right {
     every i, joint in before {
       after = position_after_move(i + 1, start, end, to)
       after == 0 or identical(@joints[after - 1], joint)
@@ -84,7 +84,7 @@ pub fn Sequence.move_range<Item: Owned, Joint: Owned, E>(
     )
   }
 
-  claim if not is_beyond_swap and policy is not :make_new { identical(@joints, before) }
+  claim if not shifts_three_or_more and policy is not :make_new { identical(@joints, before) }
 
   // New joints are asked for in these places, and in no others.
   claim if succeeds and merges {
@@ -93,13 +93,14 @@ pub fn Sequence.move_range<Item: Owned, Joint: Owned, E>(
 
   claim if succeeds and is_moved and policy is :make_new {
     (first_changed == 0 or @is_newly_made(first_changed - 1))
-      and (not is_beyond_swap or @is_newly_made(position_after_move(last_changed, start, end, to)))
+      and (not shifts_three_or_more
+        or @is_newly_made(position_after_move(last_changed, start, end, to)))
       and (last_changed == before.size or @is_newly_made(last_changed))
   }
 
   claim if succeeds and is_moved and policy is :make_new {
     request.calls.size
-      == Int(first_changed > 0) + Int(is_beyond_swap) + Int(last_changed < before.size)
+      == Int(first_changed > 0) + Int(shifts_three_or_more) + Int(last_changed < before.size)
   }
 
   claim if policy is not :make_new or not is_moved { request.calls.size == Int(merges) }
@@ -110,7 +111,7 @@ pub fn Sequence.move_range<Item: Owned, Joint: Owned, E>(
     identical(
       result,
       (if first_changed > 0 { [before[first_changed - 1]] } else { [] })
-        + (if is_beyond_swap {
+        + (if shifts_three_or_more {
           [before[if to > start { end - 1 } else { start - 1 }]]
         } else {
           []
@@ -131,7 +132,7 @@ pub fn Sequence.move_range<Item: Owned, Joint: Owned, E>(
   claim if succeeds and is_moved and policy is :make_new {
     made = (if first_changed > 0 { [@joints[first_changed - 1]] } else { [] })
       + (if last_changed < before.size { [@joints[last_changed]] } else { [] })
-      + (if is_beyond_swap {
+      + (if shifts_three_or_more {
         [@joints[position_after_move(last_changed, start, end, to)]]
       } else {
         []
@@ -145,7 +146,7 @@ pub fn Sequence.move_range<Item: Owned, Joint: Owned, E>(
   middle = if to > start { end } else { start }
   high = max(end, to + (end - start))
 
-  // Two items that swap are still neighbors, so the joint between them has to stay.
+  // Two neighbors that change places are still neighbors, so the joint between them has to stay.
   if high - low == 2 { return @reverse_range(low, high, policy, make) }
 
   var discarded = List<Joint>()

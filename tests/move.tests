@@ -34,7 +34,7 @@ test "a joint that an end has no use for is reused where one is needed" {
   expect move("a 1 b 2 c", 2, 0, each(:keep_left, :keep_right, :merge(add))) == "c 2 a 1 b"
 }
 
-test "two items that swap keep the joint between them" {
+test "an item that moves by one place keeps its joint with the one that it passes" {
   expect move(five, 1, 2, each(:keep_left, :keep_right, :merge(add))) == "a 1 c 2 b 3 d 4 e"
   expect move(five, 2, 1, :make_new) == "a (ac) c 2 b (bd) d 4 e / 1 3"
 }
