@@ -26,6 +26,17 @@ fn Maker.next(edit self, left: Int, right: Int?) -> Int fails OutOfJoints {
   joint
 }
 
+pub data Undecided {}
+
+// Stands for any test or key at all, in the way that a Maker stands for any `make`.
+pub data Judge { supply: List<Int?>, asked: List<Int> }
+
+fn Judge.rate(edit self, item: Int) -> Int fails Undecided {
+  @asked.push(item)
+  answer = @supply.pop() else fail Undecided {}
+  answer else fail Undecided {}
+}
+
 // Whether any two items that are neighbors in both, in either order, have the same joint in both.
 // This knows nothing of the edit, and goes by the items' values alone.
 spec fn neighbors_kept_joints(before: Numbers, after: Numbers) -> Bool {

@@ -34,58 +34,50 @@ pub fn rearrange(
   numbers.rearrange(order, policy, (left, right) => maker.next(left, right))
 }
 
-// Here and in `sort_by`, a second Maker stands for any test or key at all.
+spec fn has_any_call_failed() -> Bool { Judge.rate failed or Maker.next failed }
+
 pub fn filter(
   edit numbers: Numbers,
-  edit judge: Maker,
+  edit judge: Judge,
   policy: Policy<Int>,
   edit maker: Maker,
 ) -> (List<Int>, List<Int>) {
-  require judge.asked.is_empty(), judge.made.is_empty()
+  require judge.asked.is_empty()
 
   claim never panics
-  claim fails == (Maker.next failed)
-  claim before Maker.next { Maker.next never failed }
-  claim if succeeds { has_judged(judge, old numbers.items) } else { numbers == old numbers }
+  claim fails == has_any_call_failed()
+  claim before Judge.rate { not has_any_call_failed() }
+  claim before Maker.next { not has_any_call_failed() }
+  claim if succeeds { judge.asked == old numbers.items } else { numbers == old numbers }
   claim if succeeds {
-    Maker.next.calls.size == old numbers.items.size + jointed.request.calls.size
+    Judge.rate.calls.size == old numbers.items.size and is_asked_once_per_request()
   }
 
   claim if succeeds { is_permutation(numbers.items + result.0, old numbers.items) }
 
-  numbers.filter(
-    item => judge.next(item, none) > 0,
-    policy,
-    (left, right) => maker.next(left, right),
-  )
+  numbers.filter(item => judge.rate(item) > 0, policy, (left, right) => maker.next(left, right))
 }
 
 pub fn sort_by(
   edit numbers: Numbers,
-  edit judge: Maker,
+  edit judge: Judge,
   policy: Policy<Int>,
   edit maker: Maker,
 ) -> List<Int> {
-  require judge.asked.is_empty(), judge.made.is_empty()
+  require judge.asked.is_empty()
 
   claim never panics
-  claim fails == (Maker.next failed)
-  claim before Maker.next { Maker.next never failed }
-  claim if succeeds { has_judged(judge, old numbers.items) } else { numbers == old numbers }
+  claim fails == has_any_call_failed()
+  claim before Judge.rate { not has_any_call_failed() }
+  claim before Maker.next { not has_any_call_failed() }
+  claim if succeeds { judge.asked == old numbers.items } else { numbers == old numbers }
   claim if succeeds {
-    Maker.next.calls.size == old numbers.items.size + jointed.request.calls.size
+    Judge.rate.calls.size == old numbers.items.size and is_asked_once_per_request()
   }
 
   claim is_permutation(numbers.items, old numbers.items)
 
-  numbers.sort_by(item => judge.next(item, none), policy, (left, right) => maker.next(left, right))
-}
-
-// Whether it was asked once about each item, in order.
-spec fn has_judged(judge: Maker, items: [Int]) -> Bool {
-  judge.made.size == items.size
-    and judge.asked.size == items.size
-    and every at, item in items { judge.asked[at].0 == item }
+  numbers.sort_by(item => judge.rate(item), policy, (left, right) => maker.next(left, right))
 }
 
 // A filter goes by its test's answers. The set stands for any test that depends only on the item.
