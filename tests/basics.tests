@@ -1,5 +1,5 @@
 import jointed { Mismatch, NoItems, Sequence }
-import ./notation { FailingMaker, NoJoint, Words, make, parse, show }
+import ./notation { NoJoint, Recorder, Words, make, parse, show }
 
 test "parts are accepted only if they alternate" {
   items = List.filled_by(each(0..4), n => "item {n}")
@@ -18,23 +18,23 @@ expect show(Words.connect(["a", "b", "c"], make)) == "a (ab) b (bc) c"
 expect show(Words.connect(["a"], make)) == "a" and show(Words.connect([], make)) == ""
 
 test "connecting asks for each joint once, in order" {
-  var maker = FailingMaker { refused: "" }
-  words = Words.connect(["a", "b", "c", "d"], (left, right) => maker.make(left, right))
+  var recorder = Recorder {}
+  words = Words.connect(["a", "b", "c", "d"], (left, right) => recorder.make(left, right))
   expect show(words) == "a (ab) b (bc) c (cd) d"
-  expect maker.requested == words.joints
+  expect recorder.requested == words.joints
 }
 
 test "connecting stops at the first joint that can't be made" {
   wanted: List<Text> = ["(ab)", "(bc)", "(cd)"]
   at = each(0..3)
   refused = wanted[at]
-  var maker = FailingMaker { refused }
+  var recorder = Recorder { refused }
   expect Words.connect(
     ["a", "b", "c", "d"],
-    (left, right) => maker.make(left, right),
+    (left, right) => recorder.make(left, right),
   ) fails NoJoint { wanted: refused }
 
-  expect maker.requested == wanted[..at + 1]
+  expect recorder.requested == wanted[..at + 1]
 }
 
 test "items and joints can be changed in place" {

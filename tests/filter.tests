@@ -1,5 +1,5 @@
 import jointed { Policy }
-import ./notation { FailingMaker, NoJoint, add, bracket, make, outcome, parse, policies, show }
+import ./notation { NoJoint, Recorder, add, bracket, make, outcome, parse, policies, show, six }
 
 // Keeps the letters in `kept`. Returns the removed items, and the sequence with what it discarded.
 fn filter(text: Str, kept: Str, policy: Policy<Text>) -> (Text, Text) {
@@ -8,7 +8,6 @@ fn filter(text: Str, kept: Str, policy: Policy<Text>) -> (Text, Text) {
   (removed.join(" "), outcome(words, discarded))
 }
 
-const six = "a 1 b 2 c 3 d 4 e 5 f"
 const three = "a 1 b 2 c 3"
 
 test "the policy says which joint closes each gap" {
@@ -33,16 +32,16 @@ test "joints are merged from the first to the last" {
 
 test "keeping everything changes nothing, and asks for no joint" {
   text = each(six, three, "a", "")
-  var words = parse(text), maker = FailingMaker { refused: "" }
+  var words = parse(text), recorder = Recorder {}
   (removed, discarded) =
-    words.filter(_ => true, each(policies), (left, right) => maker.make(left, right))
-  expect outcome(words, discarded) == text and removed.is_empty() and maker.requested.is_empty()
+    words.filter(_ => true, each(policies), (left, right) => recorder.make(left, right))
+  expect outcome(words, discarded) == text and removed.is_empty() and recorder.requested.is_empty()
 }
 
 data Undecided { item: Text }
 
-// Keeps b, e and f, but fails for `refused`, and lists all that it's asked about.
-data Tester { refused: Text, asked: Text = "" }
+// Keeps b, e and f, and lists all that it's asked about. It fails for `refused`, if any.
+data Tester { refused: Text? = none, asked: Text = "" }
 
 fn Tester.keeps(edit self, item: Text) -> Bool {
   @asked.add(item)
@@ -51,28 +50,32 @@ fn Tester.keeps(edit self, item: Text) -> Bool {
 }
 
 test "the test is asked once about each item, in order" {
-  var words = parse(six), tester = Tester { refused: "" }, maker = FailingMaker { refused: "" }
-  _ = words.filter(item => tester.keeps(item), :make_new, (left, right) => maker.make(left, right))
-  expect tester.asked == "abcdef" and maker.requested == ["(be)"]
+  var words = parse(six), tester = Tester {}, recorder = Recorder {}
+  _ = words.filter(
+    item => tester.keeps(item),
+    :make_new,
+    (left, right) => recorder.make(left, right),
+  )
+  expect tester.asked == "abcdef" and recorder.requested == ["(be)"]
 }
 
 test "a filter whose test fails stops there and changes nothing" {
-  var words = parse(six), tester = Tester { refused: "e" }, maker = FailingMaker { refused: "" }
+  var words = parse(six), tester = Tester { refused: "e" }, recorder = Recorder {}
   policy = each(policies)
   expect words.filter(
     item => tester.keeps(item),
     policy,
-    (left, right) => maker.make(left, right),
+    (left, right) => recorder.make(left, right),
   ) fails Undecided { item: "e" }
-  expect tester.asked == "abcde" and maker.requested.is_empty() and show(words) == six
+  expect tester.asked == "abcde" and recorder.requested.is_empty() and show(words) == six
 }
 
 test "a filter that can't make a joint changes nothing" {
-  var words = parse(six), tester = Tester { refused: "" }, maker = FailingMaker { refused: "(be)" }
+  var words = parse(six), tester = Tester {}, recorder = Recorder { refused: "(be)" }
   expect words.filter(
     item => tester.keeps(item),
     :make_new,
-    (left, right) => maker.make(left, right),
+    (left, right) => recorder.make(left, right),
   ) fails NoJoint { wanted: "(be)" }
   expect show(words) == six
 }

@@ -1,5 +1,5 @@
 import jointed { Policy }
-import ./notation { FailingMaker, add, make, outcome, parse, policies }
+import ./notation { Recorder, add, make, outcome, parse, policies }
 
 fn insert(text: Str, at: Int, policy: Policy<Text>) -> Text {
   var words = parse(text)
@@ -44,7 +44,8 @@ expect insert_all("a 1", 1, "x 9", :make_new) == "a (ax) x 9 / 1"
 expect insert_all("a 1 b", 1, "", each(policies)) == "a 1 b"
 
 test "a copy of a sequence can be inserted into it" {
-  var words = parse("a 1 b 2"), maker = FailingMaker { refused: "" }
-  discarded = words.insert_all(1, copy words, :keep_right, (left, right) => maker.make(left, right))
-  expect outcome(words, discarded) == "a 2 a 1 b 1 b 2" and maker.requested.is_empty()
+  var words = parse("a 1 b 2"), recorder = Recorder {}
+  discarded =
+    words.insert_all(1, copy words, :keep_right, (left, right) => recorder.make(left, right))
+  expect outcome(words, discarded) == "a 2 a 1 b 1 b 2" and recorder.requested.is_empty()
 }

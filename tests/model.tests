@@ -4,7 +4,7 @@ import jointed { Policy }
 import sim
 import tasks
 import ./links { Link, Slot, all_sequences, fill, links_of }
-import ./notation { FailingMaker, NoJoint, Words, add, make, parse, policies }
+import ./notation { NoJoint, Recorder, Words, add, make, parse, policies }
 
 // What an edit is meant to do to the items. `lifted` are those that it takes out or moves.
 data Goal { items: List<Text>, has_trailing: Bool, lifted: List<Text> = [] }
@@ -156,13 +156,10 @@ fn apply<E>(
 }
 
 fn actual(original: Words, change: Edit, policy: Policy<Text>) -> Outcome {
-  var words = original, requested = List<Text>()
-  (removed, discarded) = apply(edit words, change, policy, (left, right) => {
-    requested.push(make(left, right))
-    make(left, right)
-  })
-
-  Outcome { words, removed, requested: requested.sorted(), discarded }
+  var words = original, recorder = Recorder {}
+  (removed, discarded) =
+    apply(edit words, change, policy, (left, right) => recorder.make(left, right))
+  Outcome { words, removed, requested: recorder.requested.sorted(), discarded }
 }
 
 fn all_edits(size: Int) -> List<Edit> {
@@ -199,16 +196,16 @@ test "if any one of its requests fails, an edit stops there and changes nothing"
   policy = each(policies)
   for change in all_edits(original.items.size) {
     for refused in expected(original, change, policy).requested {
-      var words = copy original, maker = FailingMaker { refused }
+      var words = copy original, recorder = Recorder { refused }
       expect apply(
         edit words,
         change,
         policy,
-        (left, right) => maker.make(left, right),
+        (left, right) => recorder.make(left, right),
       ) fails NoJoint { wanted: refused }
 
       expect words == original
-      expect maker.requested.find(refused) == maker.requested.size - 1
+      expect recorder.requested.find(refused) == recorder.requested.size - 1
     }
   }
 }

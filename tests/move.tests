@@ -1,5 +1,5 @@
 import jointed { Policy }
-import ./notation { FailingMaker, add, make, outcome, parse, policies }
+import ./notation { Recorder, add, five, make, outcome, parse, policies }
 
 fn move(text: Str, at: Int, to: Int, policy: Policy<Text>) -> Text {
   var words = parse(text)
@@ -12,8 +12,6 @@ fn move_range(text: Str, start: Int, end: Int, to: Int, policy: Policy<Text>) ->
   discarded = words.move_range(start, end, to, policy, make)
   outcome(words, discarded)
 }
-
-const five = "a 1 b 2 c 3 d 4 e"
 
 test "an item moves to the right" {
   expect move(five, 1, 3, :keep_left) == "a 1 c 3 d 4 b 2 e"
@@ -52,8 +50,8 @@ test "a move that goes nowhere changes nothing" {
 
 // Users aren't promised this order, but it shouldn't change by accident.
 test "a move asks for its two outer joints, and then for the one between them" {
-  var words = parse(five), maker = FailingMaker { refused: "" }
-  discarded = words.move(1, 3, :make_new, (left, right) => maker.make(left, right))
+  var words = parse(five), recorder = Recorder {}
+  discarded = words.move(1, 3, :make_new, (left, right) => recorder.make(left, right))
   expect outcome(words, discarded) == "a (ac) c 3 d (db) b (be) e / 1 2 4"
-  expect maker.requested == ["(ac)", "(be)", "(db)"]
+  expect recorder.requested == ["(ac)", "(be)", "(db)"]
 }

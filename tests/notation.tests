@@ -4,6 +4,10 @@ import jointed { Policy, Sequence }
 
 pub type Words = Sequence<Text, Text>
 
+pub const five = "a 1 b 2 c 3 d 4 e"
+pub const six = "a 1 b 2 c 3 d 4 e 5 f"
+pub const shuffled = "c 1 a 2 e 3 d 4 b"
+
 pub fn parse(text: Str) -> Words {
   var items = List<Text>(), joints = List<Text>()
   for at, word in text.words().list() {
@@ -28,10 +32,10 @@ pub fn make(left: Text, right: read Text?) -> Text { "({left}{right else "$"})" 
 
 pub data NoJoint { wanted: Text }
 
-// Makes joints as `make` does, except for one, and lists all that it's asked for.
-pub data FailingMaker { refused: Text, requested: List<Text> = [] }
+// Makes joints as `make` does, and lists all that it's asked for. It fails for `refused`, if any.
+pub data Recorder { refused: Text? = none, requested: List<Text> = [] }
 
-pub fn FailingMaker.make(edit self, left: Text, right: read Text?) -> Text fails NoJoint {
+pub fn Recorder.make(edit self, left: Text, right: read Text?) -> Text fails NoJoint {
   wanted = make(left, right)
   @requested.push(wanted)
   if wanted == @refused { fail NoJoint { wanted } }

@@ -2,7 +2,7 @@
 // compares the other edits with `rearrange`.
 import jointed { Policy }
 import ./links { Link, Slot, all_sequences, fill, links_of }
-import ./notation { FailingMaker, NoJoint, Words, add, make, policies }
+import ./notation { NoJoint, Recorder, Words, add, make, policies }
 
 // All that a caller can see of an edit.
 data Outcome {
@@ -55,16 +55,10 @@ fn predict(words: Words, order: [Int], policy: Policy<Text>) -> Outcome {
   }
 }
 
-fn record(edit requested: List<Text>, left: Text, right: read Text?) -> Text {
-  requested.push(make(left, right))
-  make(left, right)
-}
-
 fn rearranged(original: Words, order: [Int], policy: Policy<Text>) -> Outcome {
-  var words = original, requested = List<Text>()
-  (removed, discarded) =
-    words.rearrange(order, policy, (left, right) => record(edit requested, left, right))
-  Outcome { words, removed, requested, discarded }
+  var words = original, recorder = Recorder {}
+  (removed, discarded) = words.rearrange(order, policy, (left, right) => recorder.make(left, right))
+  Outcome { words, removed, requested: recorder.requested, discarded }
 }
 
 // Every order of every choice of the positions below `size`.
@@ -95,13 +89,13 @@ test "if any one of its requests fails, a rearrangement stops there and changes 
   for order in all_orders(original.items.size) {
     wanted = predict(original, order, policy).requested
     for at, refused in wanted {
-      var words = copy original, maker = FailingMaker { refused }
+      var words = copy original, recorder = Recorder { refused }
       expect words.rearrange(
         order,
         policy,
-        (left, right) => maker.make(left, right),
+        (left, right) => recorder.make(left, right),
       ) fails NoJoint { wanted: refused }
-      expect words == original and maker.requested == wanted[..at + 1]
+      expect words == original and recorder.requested == wanted[..at + 1]
     }
   }
 }
@@ -111,13 +105,13 @@ test "a filter gives what rearranging gives" {
   policy = each(policies)
   for order in all_orders(original.items.size).filter(order => order.is_sorted()) {
     wanted = rearranged(original, order, policy)
-    var words = original, requested = List<Text>()
+    var words = original, recorder = Recorder {}
     (removed, discarded) = words.filter(
       item => wanted.words.items.has(item),
       policy,
-      (left, right) => record(edit requested, left, right),
+      (left, right) => recorder.make(left, right),
     )
-    expect Outcome { words, removed, requested, discarded } == wanted
+    expect Outcome { words, removed, requested: recorder.requested, discarded } == wanted
   }
 }
 
@@ -127,13 +121,13 @@ test "a sort gives what rearranging gives" {
   size = original.items.size
   for order in all_orders(size).filter(order => order.size == size) {
     wanted = rearranged(original, order, policy)
-    var words = original, requested = List<Text>()
+    var words = original, recorder = Recorder {}
     discarded = words.sort_by(
       item => wanted.words.items.find(item) else never,
       policy,
-      (left, right) => record(edit requested, left, right),
+      (left, right) => recorder.make(left, right),
     )
-    expect Outcome { words, requested, discarded } == wanted
+    expect Outcome { words, requested: recorder.requested, discarded } == wanted
   }
 }
 
@@ -144,10 +138,9 @@ test "removing one item gives what rearranging gives" {
   policy = each(policies)
   all = positions(original)
   for at in all {
-    var words = original, requested = List<Text>()
-    (item, discarded) =
-      words.remove(at, policy, (left, right) => record(edit requested, left, right))
-    expect Outcome { words, removed: [item], requested, discarded }
+    var words = original, recorder = Recorder {}
+    (item, discarded) = words.remove(at, policy, (left, right) => recorder.make(left, right))
+    expect Outcome { words, removed: [item], requested: recorder.requested, discarded }
       == rearranged(original, all[..at] + all[at + 1..], policy)
   }
 }
@@ -158,15 +151,12 @@ test "a reversal gives what rearranging gives" {
   all = positions(original)
   for start in 0..=all.size {
     for end in start..=all.size {
-      var words = original, requested = List<Text>()
-      discarded = words.reverse_range(
-        start,
-        end,
-        policy,
-        (left, right) => record(edit requested, left, right),
-      )
+      var words = original, recorder = Recorder {}
+      discarded =
+        words.reverse_range(start, end, policy, (left, right) => recorder.make(left, right))
       order = all[..start] + all[start..end].reversed() + all[end..]
-      expect Outcome { words, requested, discarded } == rearranged(original, order, policy)
+      expect Outcome { words, requested: recorder.requested, discarded }
+        == rearranged(original, order, policy)
     }
   }
 }
@@ -177,11 +167,11 @@ test "a swap gives what rearranging gives" {
   all = positions(original)
   for first in all {
     for second in all {
-      var words = original, requested = List<Text>()
-      discarded =
-        words.swap(first, second, policy, (left, right) => record(edit requested, left, right))
+      var words = original, recorder = Recorder {}
+      discarded = words.swap(first, second, policy, (left, right) => recorder.make(left, right))
       order = all.map(at => if at == first { second } else if at == second { first } else { at })
-      expect Outcome { words, requested, discarded } == rearranged(original, order, policy)
+      expect Outcome { words, requested: recorder.requested, discarded }
+        == rearranged(original, order, policy)
     }
   }
 }
@@ -194,19 +184,14 @@ test "a move gives what rearranging gives, unless it merges" {
     for end in start..=all.size {
       rest = all[..start] + all[end..]
       for to in 0..=rest.size {
-        var words = copy original, requested = List<Text>()
-        discarded = words.move_range(
-          start,
-          end,
-          to,
-          policy,
-          (left, right) => record(edit requested, left, right),
-        )
+        var words = copy original, recorder = Recorder {}
+        discarded =
+          words.move_range(start, end, to, policy, (left, right) => recorder.make(left, right))
         wanted = rearranged(original, rest[..to] + all[start..end] + rest[to..], policy)
         expect words == wanted.words and discarded == wanted.discarded
 
         // A move asks for its middle joint last (see NOTES.md).
-        expect requested.sorted() == wanted.requested.sorted()
+        expect recorder.requested.sorted() == wanted.requested.sorted()
       }
     }
   }

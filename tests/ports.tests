@@ -1,14 +1,12 @@
 // A `make` may ask an outside service for its joints, and so may wait in the middle of an edit.
 import tasks
-import ./notation { make, outcome, parse, show }
+import ./notation { five, make, outcome, parse, show, shuffled, six }
 
 // Takes a second over each joint, and gives up if it's interrupted.
 fn make_slowly(left: Text, right: read Text?) -> Text {
   if tasks.sleep(1s) is not :woke { fail NoAnswer {} }
   make(left, right)
 }
-
-const five = "a 1 b 2 c 3 d 4 e"
 
 test "make can wait for its joints" {
   var words = parse(five)
@@ -24,7 +22,6 @@ test "an edit whose time runs out at any of its three requests changes nothing" 
 }
 
 test "a swap whose time runs out at any of its four requests changes nothing" {
-  six = "a 1 b 2 c 3 d 4 e 5 f"
   var words = parse(six)
   time = 0.5s + 1s * each(0..4)
   expect tasks.within(time, () => words.swap(1, 4, :make_new, make_slowly)) fails NoAnswer {}
@@ -45,7 +42,6 @@ test "a test and a key can wait too" {
 }
 
 test "a filter or a sort whose time runs out at any item or request changes nothing" {
-  shuffled = "c 1 a 2 e 3 d 4 b"
   var words = parse(shuffled)
   time = 0.5s + 1s * each(0..6)
   expect tasks.within(

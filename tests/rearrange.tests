@@ -1,5 +1,5 @@
 import jointed { BadPosition, Policy }
-import ./notation { FailingMaker, add, bracket, make, outcome, parse, policies, show }
+import ./notation { Recorder, add, bracket, make, outcome, parse, policies, show, six }
 
 // Returns the removed items, and the sequence with what it discarded.
 fn rearrange(text: Str, order: [Int], policy: Policy<Text>) -> (Text, Text) {
@@ -7,8 +7,6 @@ fn rearrange(text: Str, order: [Int], policy: Policy<Text>) -> (Text, Text) {
   (removed, discarded) = words.rearrange(order, policy, make)
   (removed.join(" "), outcome(words, discarded))
 }
-
-const six = "a 1 b 2 c 3 d 4 e 5 f"
 
 test "the policy chooses the joints of items in a new order" {
   order = [5, 2, 0, 4, 3]
@@ -42,11 +40,13 @@ test "a list is refused for its first bad position, before anything is asked for
 
   (order, problem) = each(cases)
   policy = each(policies)
-  var words = parse(text), maker = FailingMaker { refused: "" }
-  expect words.rearrange(order, policy, (left, right) => maker.make(left, right)) fails BadPosition(
-    problem
-  )
-  expect show(words) == text and maker.requested.is_empty()
+  var words = parse(text), recorder = Recorder {}
+  expect words.rearrange(
+    order,
+    policy,
+    (left, right) => recorder.make(left, right),
+  ) fails BadPosition(problem)
+  expect show(words) == text and recorder.requested.is_empty()
 }
 
 expect rearrange("", [0], each(policies)) fails :out_of_range(0)

@@ -1,5 +1,5 @@
 import jointed { Policy, Sequence }
-import ./notation { FailingMaker, NoJoint, add, make, outcome, parse, policies, show }
+import ./notation { NoJoint, Recorder, add, make, outcome, parse, policies, show, shuffled }
 
 fn sort_by<K: Ordered>(text: Str, key: fn(Text) -> K, policy: Policy<Text>) -> Text {
   var words = parse(text)
@@ -10,13 +10,11 @@ fn sort_by<K: Ordered>(text: Str, key: fn(Text) -> K, policy: Policy<Text>) -> T
 fn letter(item: Text) -> Text { item }
 fn length(item: Text) -> Int { item.size }
 
-const five = "c 1 a 2 e 3 d 4 b"
-
 test "the policy chooses the joints of sorted items" {
-  expect sort_by(five, letter, :keep_left) == "a 2 b 4 c 1 d 3 e"
-  expect sort_by(five, letter, :merge(add)) == "a 2 b 4 c 1 d 3 e"
-  expect sort_by(five, letter, :keep_right) == "a 4 b 1 c 2 d 3 e"
-  expect sort_by(five, letter, :make_new) == "a (ab) b (bc) c (cd) d 3 e / 1 2 4"
+  expect sort_by(shuffled, letter, :keep_left) == "a 2 b 4 c 1 d 3 e"
+  expect sort_by(shuffled, letter, :merge(add)) == "a 2 b 4 c 1 d 3 e"
+  expect sort_by(shuffled, letter, :keep_right) == "a 4 b 1 c 2 d 3 e"
+  expect sort_by(shuffled, letter, :make_new) == "a (ab) b (bc) c (cd) d 3 e / 1 2 4"
 }
 
 test "ties keep their order" {
@@ -25,7 +23,7 @@ test "ties keep their order" {
 }
 
 test "sorting what's in order changes nothing" {
-  text = each(five, "a 1", "a", "")
+  text = each(shuffled, "a 1", "a", "")
   expect sort_by(text, length, each(policies)) == text
 }
 
@@ -59,8 +57,8 @@ test "a key with a NaN in it goes last, however it begins" {
 data NoKey { item: Text }
 
 test "a sort whose key fails stops there and changes nothing" {
-  (text, wanted) = each((five, "caedb"), ("c 1 b 2 a", "cb"), ("b", "b"))
-  var words = parse(text), asked = "", maker = FailingMaker { refused: "" }
+  (text, wanted) = each((shuffled, "caedb"), ("c 1 b 2 a", "cb"), ("b", "b"))
+  var words = parse(text), asked = "", recorder = Recorder {}
   expect words.sort_by(
     item => {
       asked.add(item)
@@ -68,17 +66,19 @@ test "a sort whose key fails stops there and changes nothing" {
       item
     },
     :make_new,
-    (left, right) => maker.make(left, right),
+    (left, right) => recorder.make(left, right),
   ) fails NoKey { item: "b" }
 
-  expect asked == wanted and maker.requested.is_empty() and show(words) == text
+  expect asked == wanted and recorder.requested.is_empty() and show(words) == text
 }
 
 test "a sort whose third request fails changes nothing" {
-  var words = parse(five), maker = FailingMaker { refused: "(cd)" }
-  expect words.sort_by(letter, :make_new, (left, right) => maker.make(left, right)) fails NoJoint {
-    wanted: "(cd)",
-  }
+  var words = parse(shuffled), recorder = Recorder { refused: "(cd)" }
+  expect words.sort_by(
+    letter,
+    :make_new,
+    (left, right) => recorder.make(left, right),
+  ) fails NoJoint { wanted: "(cd)" }
 
-  expect maker.requested == ["(ab)", "(bc)", "(cd)"] and show(words) == five
+  expect recorder.requested == ["(ab)", "(bc)", "(cd)"] and show(words) == shuffled
 }

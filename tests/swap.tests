@@ -1,5 +1,5 @@
 import jointed { Policy }
-import ./notation { FailingMaker, NoJoint, add, make, outcome, parse, policies, show }
+import ./notation { NoJoint, Recorder, add, five, make, outcome, parse, policies, show, six }
 
 // Swaps two items, and checks that the order of their positions makes no difference.
 fn swapped(text: Str, first: Int, second: Int, policy: Policy<Text>) -> Text {
@@ -9,9 +9,6 @@ fn swapped(text: Str, first: Int, second: Int, policy: Policy<Text>) -> Text {
   expect other == words
   outcome(words, discarded)
 }
-
-const five = "a 1 b 2 c 3 d 4 e"
-const six = "a 1 b 2 c 3 d 4 e 5 f"
 
 test "each item takes along the joint that the policy chooses" {
   expect swapped(six, 1, 4, each(:keep_left, :merge(add))) == "a 1 e 5 c 3 d 4 b 2 f"
@@ -51,9 +48,9 @@ test "items that are swapped around a third keep their joints with it" {
 }
 
 test "swapping a position with itself changes nothing, and asks for no joint" {
-  var words = parse("a 1 b 2 c"), maker = FailingMaker { refused: "" }
-  discarded = words.swap(1, 1, each(policies), (left, right) => maker.make(left, right))
-  expect outcome(words, discarded) == "a 1 b 2 c" and maker.requested.is_empty()
+  var words = parse("a 1 b 2 c"), recorder = Recorder {}
+  discarded = words.swap(1, 1, each(policies), (left, right) => recorder.make(left, right))
+  expect outcome(words, discarded) == "a 1 b 2 c" and recorder.requested.is_empty()
 }
 
 test "joints are asked for from left to right, and a failure of any changes nothing" {
@@ -61,15 +58,15 @@ test "joints are asked for from left to right, and a failure of any changes noth
   at = each(0..4)
   (first, second) = each((1, 4), (4, 1))
   refused = wanted[at]
-  var words = parse(six), maker = FailingMaker { refused }
+  var words = parse(six), recorder = Recorder { refused }
   expect words.swap(
     first,
     second,
     :make_new,
-    (left, right) => maker.make(left, right),
+    (left, right) => recorder.make(left, right),
   ) fails NoJoint { wanted: refused }
 
-  expect show(words) == six and maker.requested == wanted[..at + 1]
+  expect show(words) == six and recorder.requested == wanted[..at + 1]
 }
 
 test "equal items go by their positions" {
