@@ -1,16 +1,15 @@
 // Compares the edits with a model that knows nothing of their positions or cases. It's told what
-// order the items end up in, and works out each joint from who was next to whom.
+// order the items end up in, and works out each joint from who was next to whom. Filtering, sorting
+// and rearranging are left to orders.tests.
 import jointed { Policy }
 import sim
 import tasks
+import ./edits { Edit, Outcome, actual, apply }
 import ./links { Link, Slot, all_sequences, fill, links_of }
 import ./notation { NoJoint, Recorder, Words, add, make, parse, policies }
 
 // What an edit is meant to do to the items. `lifted` are those that it takes out or moves.
 data Goal { items: List<Text>, has_trailing: Bool, lifted: List<Text> = [] }
-
-// `removed` holds the items that the edit handed back, with the joints between them.
-data Outcome { words: Words, removed: Words, requested: List<Text>, discarded: List<Text> }
 
 fn merge_around(lifted: [Text], edit slots: List<Slot>, edit unused: List<Link>) {
   for edit slot in slots {
@@ -54,7 +53,8 @@ fn predict(links: List<Link>, goal: Goal, policy: Policy<Text>) -> Outcome {
       goal.items,
       slots.map(slot => slot.joint else make(slot.left, slot.right)),
     ),
-    removed: Words.from_parts(removed_items, inner.map(link => link.joint)),
+    removed: removed_items,
+    removed_joints: inner.map(link => link.joint),
     requested: slots
       .filter(slot => slot.joint is none)
       .map(slot => make(slot.left, slot.right))
@@ -62,21 +62,6 @@ fn predict(links: List<Link>, goal: Goal, policy: Policy<Text>) -> Outcome {
     discarded: unused.map(link => link.joint),
   }
 }
-
-// There's a case for each of the package's edits, short forms included.
-type Edit =
-  | insert(Int, Text)
-  | push(Text)
-  | insert_all(Int, Words)
-  | append(Words)
-  | prepend(Words)
-  | remove(Int)
-  | cut(Int, Int)
-  | move(Int, Int)
-  | move_range(Int, Int, Int)
-  | reverse_all
-  | reverse_range(Int, Int)
-  | swap(Int, Int)
 
 fn goal_of(words: Words, change: Edit) -> Goal {
   (items, has_trailing) = (words.items, words.has_trailing())
@@ -118,6 +103,7 @@ fn goal_of(words: Words, change: Edit) -> Goal {
       swapped[second] = items[first]
       Goal { items: swapped, has_trailing }
     }
+    :filter(_) | :sort_by(_) | :rearrange(_) => panic("these have their own model, in orders.tests")
   }
 }
 
@@ -125,41 +111,6 @@ fn expected(words: Words, change: Edit, policy: Policy<Text>) -> Outcome {
   var links = links_of(words)
   if change is :insert_all(_, other) | :append(other) | :prepend(other) { links += links_of(other) }
   predict(links, goal_of(words, change), policy)
-}
-
-// Makes the real edit, and returns what it removed and the joints that it discarded.
-fn apply<E>(
-  edit words: Words,
-  change: Edit,
-  policy: Policy<Text>,
-  maker: fn(Text, read Text?) -> Text fails E,
-) -> (Words, List<Text>) fails E {
-  discarded = match change {
-    :insert(at, item) => words.insert(at, item, policy, maker)
-    :push(item) => words.push(item, policy, maker)
-    :insert_all(at, run) => words.insert_all(at, run, policy, maker)
-    :append(other) => words.append(other, policy, maker)
-    :prepend(other) => words.prepend(other, policy, maker)
-    :remove(at) => {
-      (item, joints) = words.remove(at, policy, maker)
-      return (Words.connect([item], make), joints)
-    }
-    :cut(start, end) => return words.cut(start, end, policy, maker)
-    :move(at, to) => words.move(at, to, policy, maker)
-    :move_range(start, end, to) => words.move_range(start, end, to, policy, maker)
-    :reverse_all => words.reverse(policy, maker)
-    :reverse_range(start, end) => words.reverse_range(start, end, policy, maker)
-    :swap(first, second) => words.swap(first, second, policy, maker)
-  }
-
-  (Words.new(), discarded)
-}
-
-fn actual(original: Words, change: Edit, policy: Policy<Text>) -> Outcome {
-  var words = original, recorder = Recorder {}
-  (removed, discarded) =
-    apply(edit words, change, policy, (left, right) => recorder.make(left, right))
-  Outcome { words, removed, requested: recorder.requested.sorted(), discarded }
 }
 
 fn all_edits(size: Int) -> List<Edit> {
@@ -187,7 +138,8 @@ test "every edit of up to seven items agrees with the model" {
   words = each(all_sequences("a", 7))
   policy = each(policies)
   for change in all_edits(words.items.size) {
-    expect (change, actual(words, change, policy)) == (change, expected(words, change, policy))
+    outcome = actual(words, change, policy).with_requests_sorted()
+    expect (change, outcome) == (change, expected(words, change, policy))
   }
 }
 

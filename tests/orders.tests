@@ -1,16 +1,9 @@
 // Compares `rearrange` with a slow model of its five steps, which goes by the items' names, and
 // compares the other edits with `rearrange`.
 import jointed { Policy }
+import ./edits { Edit, Outcome, actual }
 import ./links { Link, Slot, all_sequences, fill, links_of }
 import ./notation { NoJoint, Recorder, Words, add, make, policies }
-
-// All that a caller can see of an edit.
-data Outcome {
-  words: Words,
-  removed: List<Text> = [],
-  requested: List<Text> = [],
-  discarded: List<Text> = [],
-}
 
 fn merge_gaps(names: [Text], removed: [Text], edit slots: List<Slot>, edit unused: List<Link>) {
   for edit slot in slots {
@@ -55,12 +48,6 @@ fn predict(words: Words, order: [Int], policy: Policy<Text>) -> Outcome {
   }
 }
 
-fn rearranged(original: Words, order: [Int], policy: Policy<Text>) -> Outcome {
-  var words = original, recorder = Recorder {}
-  (removed, discarded) = words.rearrange(order, policy, (left, right) => recorder.make(left, right))
-  Outcome { words, removed, requested: recorder.requested, discarded }
-}
-
 // Every order of every choice of the positions below `size`.
 fn all_orders(size: Int) -> List<List<Int>> {
   var orders: List<List<Int>> = [[]]
@@ -79,7 +66,8 @@ test "every rearrangement of up to six items agrees with the model" {
   words = each(all_sequences("a", 6))
   policy = each(policies)
   for order in all_orders(words.items.size) {
-    expect (order, rearranged(words, order, policy)) == (order, predict(words, order, policy))
+    outcome = actual(words, :rearrange(order), policy)
+    expect (order, outcome) == (order, predict(words, order, policy))
   }
 }
 
@@ -100,98 +88,73 @@ test "if any one of its requests fails, a rearrangement stops there and changes 
   }
 }
 
-test "a filter gives what rearranging gives" {
-  original = each(all_sequences("a", 6))
-  policy = each(policies)
-  for order in all_orders(original.items.size).filter(order => order.is_sorted()) {
-    wanted = rearranged(original, order, policy)
-    var words = original, recorder = Recorder {}
-    (removed, discarded) = words.filter(
-      item => wanted.words.items.has(item),
-      policy,
-      (left, right) => recorder.make(left, right),
-    )
-    expect Outcome { words, removed, requested: recorder.requested, discarded } == wanted
-  }
-}
-
-test "a sort gives what rearranging gives" {
-  original = each(all_sequences("a", 6))
-  policy = each(policies)
-  size = original.items.size
-  for order in all_orders(size).filter(order => order.size == size) {
-    wanted = rearranged(original, order, policy)
-    var words = original, recorder = Recorder {}
-    discarded = words.sort_by(
-      item => wanted.words.items.find(item) else never,
-      policy,
-      (left, right) => recorder.make(left, right),
-    )
-    expect Outcome { words, requested: recorder.requested, discarded } == wanted
+// Checks that under each policy, an edit gives just what rearranging to `order` gives.
+fn expect_as_rearranged(words: Words, change: Edit, order: [Int]) {
+  for policy in policies {
+    wanted = actual(words, :rearrange(order), policy)
+    expect (change, actual(words, change, policy)) == (change, wanted)
   }
 }
 
 fn positions(words: Words) -> List<Int> { List.filled_by(words.items.size, at => at) }
 
+test "a filter gives what rearranging gives" {
+  words = each(all_sequences("a", 6))
+  for order in all_orders(words.items.size).filter(order => order.is_sorted()) {
+    expect_as_rearranged(words, :filter(order.map(at => words.items[at])), order)
+  }
+}
+
+test "a sort gives what rearranging gives" {
+  words = each(all_sequences("a", 6))
+  for order in all_orders(words.items.size).filter(order => order.size == words.items.size) {
+    expect_as_rearranged(words, :sort_by(order.map(at => words.items[at])), order)
+  }
+}
+
 test "removing one item gives what rearranging gives" {
-  original = each(all_sequences("a", 7))
-  policy = each(policies)
-  all = positions(original)
+  words = each(all_sequences("a", 7))
+  all = positions(words)
   for at in all {
-    var words = original, recorder = Recorder {}
-    (item, discarded) = words.remove(at, policy, (left, right) => recorder.make(left, right))
-    expect Outcome { words, removed: [item], requested: recorder.requested, discarded }
-      == rearranged(original, all[..at] + all[at + 1..], policy)
+    expect_as_rearranged(words, :remove(at), all[..at] + all[at + 1..])
   }
 }
 
 test "a reversal gives what rearranging gives" {
-  original = each(all_sequences("a", 7))
-  policy = each(policies)
-  all = positions(original)
+  words = each(all_sequences("a", 7))
+  all = positions(words)
   for start in 0..=all.size {
     for end in start..=all.size {
-      var words = original, recorder = Recorder {}
-      discarded =
-        words.reverse_range(start, end, policy, (left, right) => recorder.make(left, right))
       order = all[..start] + all[start..end].reversed() + all[end..]
-      expect Outcome { words, requested: recorder.requested, discarded }
-        == rearranged(original, order, policy)
+      expect_as_rearranged(words, :reverse_range(start, end), order)
     }
   }
 }
 
 test "a swap gives what rearranging gives" {
-  original = each(all_sequences("a", 7))
-  policy = each(policies)
-  all = positions(original)
+  words = each(all_sequences("a", 7))
+  all = positions(words)
   for first in all {
     for second in all {
-      var words = original, recorder = Recorder {}
-      discarded = words.swap(first, second, policy, (left, right) => recorder.make(left, right))
       order = all.map(at => if at == first { second } else if at == second { first } else { at })
-      expect Outcome { words, requested: recorder.requested, discarded }
-        == rearranged(original, order, policy)
+      expect_as_rearranged(words, :swap(first, second), order)
     }
   }
 }
 
 test "a move gives what rearranging gives, unless it merges" {
-  original = each(all_sequences("a", 7))
+  words = each(all_sequences("a", 7))
   policy: Policy<Text> = each(:keep_left, :keep_right, :make_new)
-  all = positions(original)
+  all = positions(words)
   for start in 0..=all.size {
     for end in start..=all.size {
       rest = all[..start] + all[end..]
       for to in 0..=rest.size {
-        var words = copy original, recorder = Recorder {}
-        discarded =
-          words.move_range(start, end, to, policy, (left, right) => recorder.make(left, right))
-        wanted = rearranged(original, rest[..to] + all[start..end] + rest[to..], policy)
-        expect words == wanted.words and discarded == wanted.discarded
+        moved = actual(words, :move_range(start, end, to), policy)
+        wanted = actual(words, :rearrange(rest[..to] + all[start..end] + rest[to..]), policy)
 
-        // A move asks for its middle joint last (see NOTES.md).
-        expect recorder.requested.sorted() == wanted.requested.sorted()
+        // A move asks for its middle joint last.
+        expect moved.with_requests_sorted() == wanted.with_requests_sorted()
       }
     }
   }
