@@ -2,5 +2,5 @@
 # Does what test/no_panics.sh does, for every kind of value. Run it from the project's top.
 . test/support/kinds.sh
 
-program "must not panic" "$every_kind" | release_program kinds true
-library "must not panic" "$every_kind" | release_library kinds_library 'it_works()' True
+program_with_every_edit name=every_kind strictness='must not panic' kinds="$every_kind"
+library_with_every_edit name=every_kind_library strictness='must not panic' kinds="$every_kind"

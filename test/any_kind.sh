@@ -2,7 +2,7 @@
 # Whatever its items, joints and keys are, a user of every edit can be released.
 . test/support/kinds.sh
 
-program "" text,text,text | release_program text true
-program "" "$every_kind" | release_program kinds true
-library "" text,text,text | release_library text_library 'it_works()' True
-library "" "$every_kind" | release_library kinds_library 'it_works()' True
+program_with_every_edit name=all_text kinds='item: text, joint: text, key: text'
+program_with_every_edit name=every_kind kinds="$every_kind"
+library_with_every_edit name=all_text_library kinds='item: text, joint: text, key: text'
+library_with_every_edit name=every_kind_library kinds="$every_kind"

@@ -3,6 +3,9 @@
 # a while for each, so this tries just text and a recursive type, and slow/no_panics.sh the rest.
 . test/support/kinds.sh
 
-program "must not panic" tree,text,text | release_program text true
-program "must not panic" text,tree,version | release_program tree true
-library "must not panic" tree,text,text | release_library text_library 'it_works()' True
+program_with_every_edit name=tree_items strictness='must not panic' \
+  kinds='item: tree, joint: text, key: text'
+program_with_every_edit name=tree_joints strictness='must not panic' \
+  kinds='item: text, joint: tree, key: version'
+library_with_every_edit name=tree_items_library strictness='must not panic' \
+  kinds='item: tree, joint: text, key: text'

@@ -1,5 +1,8 @@
 # Does what a user of the package would, in a folder outside this project. Whether that works can
 # depend on the user's own types, so no test inside the project can stand in for it.
+#
+# The functions that the scripts call take their arguments by name, as in `name=sort`. Each runs in a
+# subshell, where `export "$@"` makes those into variables.
 set -eu
 
 package=$PWD
@@ -27,25 +30,32 @@ start() {
   quietly stet new . "$@"
 }
 
-# release_program NAME OUTPUT: releases the program on standard input, which has to print OUTPUT.
+# Releases the program on standard input, and runs it.
+#   name    its project's folder, which a failure is reported under
+#   prints  what it has to print
 release_program() (
-  start "$1" tool empty
+  export "$@"
+  start "$name" tool empty
   cat > src/main.stet
   quietly stet add "$package" local/jointed
   quietly stet release
-  expect_output "$2" out/main
+  expect_output "$prints" out/main
 )
 
-# release_library NAME CALL OUTPUT: releases the library on standard input for Python, where CALL
-# has to give OUTPUT. Then adds the library to a new program.
+# Releases the library on standard input for Python, calls it, and then adds it to a new program.
+#   name     its project's folder, which a failure is reported under
+#   call     the call, in Python
+#   returns  what that has to return, as Python prints it
 release_library() (
-  start "$1" package empty --name route
+  export "$@"
+  start "$name" package empty --name route
   cat > route.stet
   quietly stet add "$package" local/jointed
   quietly stet release --lib python route.stet -o dist
-  python3 -m zipfile -e dist/*.whl "$work/$1-wheel"
-  expect_output "$3" env PYTHONPATH="$work/$1-wheel" python3 -c "from stet_route import *; print($2)"
+  python3 -m zipfile -e dist/*.whl "$work/$name-wheel"
+  expect_output "$returns" \
+    env PYTHONPATH="$work/$name-wheel" python3 -c "from stet_route import *; print($call)"
 
-  start "$1-user" tool empty
-  quietly stet add "$work/$1" local/route
+  start "$name-user" tool empty
+  quietly stet add "$work/$name" local/route
 )
