@@ -70,11 +70,7 @@ fn Plan.merge_across_removed(edit self, order: Order) {
   claim every place, origin in @origins { origin == spanning_origin(order, place, true) }
 
   var stays = List.filled(order.item_count, false)
-  for i, at in order.positions {
-    invariant every other in 0..order.item_count { stays[other] == order.positions[..i].has(other) }
-
-    stays[at] = true
-  }
+  for at in order.positions { stays[at] = true }
 
   for place in 0..@origins.size {
     (left, right) = order.sides(place)
