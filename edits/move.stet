@@ -128,19 +128,6 @@ pub fn Sequence.move_range<Item: Owned, Joint: Owned, E>(
     }
   }
 
-  // The joints that `:make_new` discards are just those that its new ones push out.
-  claim if succeeds and is_moved and policy is :make_new {
-    made = (if first_changed > 0 { [@joints[first_changed - 1]] } else { [] })
-      + (if last_changed < before.size { [@joints[last_changed]] } else { [] })
-      + (if shifts_three_or_more {
-        [@joints[position_after_move(last_changed, start, end, to)]]
-      } else {
-        []
-      })
-
-    is_permutation(@joints + result, before + made)
-  }
-
   if start == end or to == start { return [] }
   low = min(start, to)
   middle = if to > start { end } else { start }

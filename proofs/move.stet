@@ -29,6 +29,20 @@ pub fn move_range(
   spec before = numbers.joints
   discarded = numbers.move_range(start, end, to, policy, (left, right) => maker.next(left, right))
 
+  // Saying where each item came from keeps the proof about neighbors quick.
+  prove every at, item in numbers.items {
+    among_rest = if at < to { at } else { at - (end - start) }
+    from = if to <= at < to + end - start {
+      start + at - to
+    } else if among_rest < start {
+      among_rest
+    } else {
+      among_rest + end - start
+    }
+
+    0 <= from < numbers.items.size and item == (old numbers.items)[from]
+  }
+
   // Naming the four places where a new joint can go keeps this proof quick.
   spec places = [min(start, to) - 1, to - 1, to + end - start - 1, max(end, to + end - start) - 1]
   prove every Maker.next(_, left, right) returned joint {
@@ -49,6 +63,35 @@ pub fn move_range(
         } else {
           []
         })
+  }
+
+  // Under `:make_new`, the old joints and the new ones are made of the same four runs.
+  prove if policy is :make_new and start < end and to != start and places[3] - places[0] > 2 {
+    is_permutation(numbers.joints + discarded, before + maker.made)
+  } by {
+    spec low = places[0] + 1
+    spec high = places[3]
+    spec was = if to > start { end - 1 } else { start - 1 }
+    spec now = places[if to > start { 1 } else { 2 }]
+    spec after = numbers.joints
+    spec head = before[..max(low - 1, 0)]
+    spec tail = before[min(high + 1, before.size)..]
+    prove before
+      == head
+        + (if low > 0 { [before[low - 1]] } else { [] })
+        + before[low..was]
+        + [before[was]]
+        + before[was + 1..high]
+        + (if high < before.size { [before[high]] } else { [] })
+        + tail
+    prove after
+      == head
+        + (if low > 0 { [after[low - 1]] } else { [] })
+        + before[was + 1..high]
+        + [after[now]]
+        + before[low..was]
+        + (if high < before.size { [after[high]] } else { [] })
+        + tail
   }
 
   prove if policy is :keep_left | :keep_right {
