@@ -71,25 +71,25 @@ pub fn move_range(
   } by {
     spec low = places[0] + 1
     spec high = places[3]
-    spec was = if to > start { end - 1 } else { start - 1 }
-    spec now = places[if to > start { 1 } else { 2 }]
+    spec old_middle = if to > start { end - 1 } else { start - 1 }
+    spec new_middle = places[if to > start { 1 } else { 2 }]
     spec after = numbers.joints
     spec head = before[..max(low - 1, 0)]
     spec tail = before[min(high + 1, before.size)..]
     prove before
       == head
         + (if low > 0 { [before[low - 1]] } else { [] })
-        + before[low..was]
-        + [before[was]]
-        + before[was + 1..high]
+        + before[low..old_middle]
+        + [before[old_middle]]
+        + before[old_middle + 1..high]
         + (if high < before.size { [before[high]] } else { [] })
         + tail
     prove after
       == head
         + (if low > 0 { [after[low - 1]] } else { [] })
-        + before[was + 1..high]
-        + [after[now]]
-        + before[low..was]
+        + before[old_middle + 1..high]
+        + [after[new_middle]]
+        + before[low..old_middle]
         + (if high < before.size { [after[high]] } else { [] })
         + tail
   }
